@@ -1,0 +1,21 @@
+# Notes
+
+## Open questions about the spec
+- **Do the three turns go about moving axes or fixed ones?** The spec doesn't say, and sources use
+  both. Both are offered for all twelve orders. Moving (intrinsic) axes are the default.
+- **What is "nearest"?** Taken as the least sum of the squared changes in the three angles. At gimbal
+  lock, "the first angle keeps its previous value" comes first, though sharing the change between the
+  first and third angles would be nearer.
+- **What does the first angle keep when there's no previous sample?** It's 0.
+- **What is the tolerance?** The spec leaves it to be stated. It's 1e-6 radians, so that data that
+  went through 32-bit floats or six decimal places can still count as locked.
+- **What shape is the cone?** Circular, and centered on the twist axis.
+
+## Rules that must always hold
+1. My converted angles describe the rotation that I gave, within the tolerance, even at gimbal lock.
+2. My angles don't jump when they needn't: I get the equivalent triple nearest the previous sample.
+3. At gimbal lock I'm told so, and my first angle keeps its previous value.
+4. My converted track has exactly one sample for each one that I gave, in the same order.
+5. An orientation within my limits comes back untouched.
+6. A clamped orientation is within my limits, and I'm told exactly which limits it hit.
+7. A bad number is refused. It never crashes my program or comes back as a wrong answer.
