@@ -1,0 +1,66 @@
+// What the tests compare the package with: rotations as plain matrices, from the textbook. Nothing
+// here uses the package's arithmetic.
+
+import random
+import vectors { vec3 }
+import ./rotation { Rotation, Vector }
+
+// The columns of a rotation matrix, which are where it takes the three axes.
+pub data Matrix { x: Vector, y: Vector, z: Vector }
+
+pub const x_axis: Vector = vec3(1.0, 0.0, 0.0)
+pub const y_axis: Vector = vec3(0.0, 1.0, 0.0)
+pub const z_axis: Vector = vec3(0.0, 0.0, 1.0)
+
+// Rodrigues' formula, for an axis whose length is 1.
+pub fn Matrix.turn(axis: Vector, angle: F64) -> Matrix {
+  Matrix {
+    x: turned(x_axis, axis, angle),
+    y: turned(y_axis, axis, angle),
+    z: turned(z_axis, axis, angle),
+  }
+}
+
+fn turned(vector: Vector, axis: Vector, angle: F64) -> Vector {
+  (cos, sin) = (angle.cos_full_range(), angle.sin_full_range())
+  vector * cos + axis.cross(vector) * sin + axis * (axis.dot(vector) * (1.0 - cos))
+}
+
+// This takes the quaternion's length to be 1, so one that isn't gives a matrix that matches
+// nothing.
+pub fn Matrix.of(rotation: Rotation) -> Matrix {
+  (w, x, y, z) = (rotation.w, rotation.x, rotation.y, rotation.z)
+  Matrix {
+    x: vec3(w * w + x * x - y * y - z * z, 2.0 * (x * y + w * z), 2.0 * (x * z - w * y)),
+    y: vec3(2.0 * (x * y - w * z), w * w - x * x + y * y - z * z, 2.0 * (y * z + w * x)),
+    z: vec3(2.0 * (x * z + w * y), 2.0 * (y * z - w * x), w * w - x * x - y * y + z * z),
+  }
+}
+
+pub fn Matrix.apply(self, vector: Vector) -> Vector {
+  @x * vector.x + @y * vector.y + @z * vector.z
+}
+
+pub fn Matrix.times(self, other: Matrix) -> Matrix {
+  Matrix { x: @apply(other.x), y: @apply(other.y), z: @apply(other.z) }
+}
+
+// Returns 2 sin(angle / 2) of the angle between two rotations, which is that angle if it's small.
+pub fn Matrix.gap(self, other: Matrix) -> F64 {
+  differences = [@x - other.x, @y - other.y, @z - other.z]
+  (differences.sum(difference => difference.length_squared()) / 2.0).sqrt()
+}
+
+pub fn uniform(edit rng: random.Rng, low: F64, high: F64) -> F64 {
+  low + (high - low) * rng.float()
+}
+
+pub fn random_axis(edit rng: random.Rng) -> Vector {
+  vector = vec3(rng.normal(), rng.normal(), rng.normal())
+  vector / vector.length()
+}
+
+// Every rotation is equally likely.
+pub fn random_rotation(edit rng: random.Rng) -> Rotation {
+  Rotation.from_quaternion(rng.normal(), rng.normal(), rng.normal(), rng.normal())
+}

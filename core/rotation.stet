@@ -1,0 +1,98 @@
+// Rotations in three dimensions, kept as unit quaternions.
+
+import vectors { Vec3, vec3 }
+import ./problem { Problem }
+
+pub type Vector = Vec3<F64>
+
+// A rotation about the origin. Its fields are a quaternion of length 1, whose real part is w.
+// Negating all four gives the same rotation, so compare rotations with `angle_to`, and not `==`.
+pub type Rotation {
+  pub readonly w: F64,
+  pub readonly x: F64,
+  pub readonly y: F64,
+  pub readonly z: F64,
+}
+
+pub Rotation is Equal
+
+// How far from 1 rounding alone may take the squared length of a unit quaternion.
+const length_slack = 1e-14
+
+pub fn Rotation.identity() -> Rotation { Rotation { w: 1.0, x: 0.0, y: 0.0, z: 0.0 } }
+
+// Returns the rotation of a quaternion of any length but zero. The real part comes first. One that
+// already has a length of 1 is kept bit for bit.
+pub fn Rotation.from_quaternion(w: F64, x: F64, y: F64, z: F64) -> Rotation fails Problem {
+  claim succeeds
+    == ([w, x, y, z].all(part => part.is_finite()) and [w, x, y, z].any(part => part != 0.0))
+
+  if not (w.is_finite() and vec3(x, y, z).is_finite()) { fail :not_finite }
+  largest = max(w.abs(), vec3(x, y, z).max_abs_component())
+  if largest == 0.0 { fail :zero_length }
+  given = Rotation { w, x, y, z }
+  if given.squared_length().is_near(1.0, length_slack) { return given }
+
+  // Dividing by the largest part first keeps the squares from overflowing or vanishing.
+  given.divided_by(largest).normalized()
+}
+
+// Returns the rotation by `angle` radians about `axis`, counterclockwise as seen from its tip. The
+// axis may have any length but zero.
+pub fn Rotation.from_axis_angle(axis: Vector, angle: F64) -> Rotation fails Problem {
+  if not angle.is_finite() { fail :not_finite }
+  about(unit_vector(axis), angle)
+}
+
+// Returns the rotation that applies `other` first and then this one, as a product of matrices does.
+pub fn Rotation.times(self, other: Rotation) -> Rotation {
+  // Without normalizing, the length would drift over a long chain of products.
+  Rotation {
+    w: @w * other.w - @x * other.x - @y * other.y - @z * other.z,
+    x: @w * other.x + @x * other.w + @y * other.z - @z * other.y,
+    y: @w * other.y - @x * other.z + @y * other.w + @z * other.x,
+    z: @w * other.z + @x * other.y - @y * other.x + @z * other.w,
+  }.normalized()
+}
+
+pub fn Rotation.inverse(self) -> Rotation { Rotation { w: @w, x: -@x, y: -@y, z: -@z } }
+
+// Returns where the rotation takes a vector.
+pub fn Rotation.rotate(self, vector: Vector) -> Vector {
+  sideways = @vector_part().cross(vector) * 2.0
+  vector + sideways * @w + @vector_part().cross(sideways)
+}
+
+// Returns the angle of the smallest turn that takes this rotation to `other`, from 0 to pi.
+pub fn Rotation.angle_to(self, other: Rotation) -> F64 {
+  difference = @inverse().times(other)
+
+  // The usual acos of w would lose half of the digits of a small angle.
+  2.0 * difference.vector_part().length().atan2(difference.w.abs())
+}
+
+// Returns the rotation by a finite angle about an axis whose length is 1.
+internal fn about(axis: Vector, angle: F64) -> Rotation {
+  half = angle / 2.0
+  scaled = axis * half.sin_full_range()
+  Rotation { w: half.cos_full_range(), x: scaled.x, y: scaled.y, z: scaled.z }
+}
+
+// Returns a caller's axis with a length of 1.
+internal fn unit_vector(axis: Vector) -> Vector fails Problem {
+  if not axis.is_finite() { fail :not_finite }
+  largest = axis.max_abs_component()
+  if largest == 0.0 { fail :zero_length }
+  scaled = axis.map(part => part / largest)
+  scaled / scaled.length()
+}
+
+internal fn Rotation.vector_part(self) -> Vector { vec3(@x, @y, @z) }
+
+fn Rotation.squared_length(self) -> F64 { @w * @w + @x * @x + @y * @y + @z * @z }
+
+fn Rotation.normalized(self) -> Rotation { @divided_by(@squared_length().sqrt()) }
+
+fn Rotation.divided_by(self, divisor: F64) -> Rotation {
+  Rotation { w: @w / divisor, x: @x / divisor, y: @y / divisor, z: @z / divisor }
+}
