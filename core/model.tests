@@ -3,6 +3,7 @@
 
 import random
 import vectors { vec3 }
+import ./euler { Angles, Convention, Frame, Order }
 import ./rotation { Rotation, Vector }
 
 // The columns of a rotation matrix, which are where it takes the three axes.
@@ -37,6 +38,18 @@ pub fn Matrix.of(rotation: Rotation) -> Matrix {
   }
 }
 
+// Makes the three turns one at a time, reading their axes from the order's name.
+pub fn Matrix.of_angles(convention: Convention, angles: Angles) -> Matrix {
+  var body = Matrix { x: x_axis, y: y_axis, z: z_axis }
+  for index, angle in [angles.first, angles.second, angles.third] {
+    fixed = [x_axis, y_axis, z_axis][convention.order.name[index] - 'x']
+    axis = if convention.frame is :intrinsic { body.apply(fixed) } else { fixed }
+    body = Matrix.turn(axis, angle).times(body)
+  }
+
+  body
+}
+
 pub fn Matrix.apply(self, vector: Vector) -> Vector {
   @x * vector.x + @y * vector.y + @z * vector.z
 }
@@ -63,4 +76,16 @@ pub fn random_axis(edit rng: random.Rng) -> Vector {
 // Every rotation is equally likely.
 pub fn random_rotation(edit rng: random.Rng) -> Rotation {
   Rotation.from_quaternion(rng.normal(), rng.normal(), rng.normal(), rng.normal())
+}
+
+pub fn random_angles(edit rng: random.Rng, size: F64) -> Angles {
+  Angles {
+    first: uniform(edit rng, -size, size),
+    second: uniform(edit rng, -size, size),
+    third: uniform(edit rng, -size, size),
+  }
+}
+
+pub fn all_conventions() -> List<Convention> {
+  Order.all.flat_map(order => Frame.all.map(frame => Convention { order, frame }))
 }
