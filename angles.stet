@@ -17,3 +17,10 @@ pub type Order = euler.Order
 pub type Frame = euler.Frame
 pub type Convention = euler.Convention
 pub type Angles = euler.Angles
+pub type Sample = euler.Sample
+
+// Converted angles describe a rotation that's within this many radians of the one given.
+pub const tolerance = euler.tolerance
+
+// Gimbal lock is reported when the first and third axes are within this many radians of lining up.
+pub const lock_margin = euler.lock_margin

@@ -1,5 +1,8 @@
 // Euler angles: three successive turns, and the conventions that say which axes they're about.
 
+part solve
+
+import math { pi, tau }
 import vectors { Axis, vec3 }
 import ./problem { Problem }
 import ./rotation { Rotation, Vector }
@@ -19,6 +22,9 @@ pub table Order | first: Axis | second: Axis | third: Axis {
   zxz           | 2           | 0            | 2
   zyz           | 2           | 1            | 2
 }
+
+// Whether the third turn is about the same axis as the first, as in zxz.
+pub fn Order.repeats_an_axis(self) -> Bool { @first == @third }
 
 // Intrinsic turns are about the body's own axes, which each turn moves. Extrinsic turns are about
 // axes that stay fixed.

@@ -1,6 +1,7 @@
 // What the tests compare the package with: rotations as plain matrices, from the textbook. Nothing
 // here uses the package's arithmetic.
 
+import math { pi }
 import random
 import vectors { vec3 }
 import ./euler { Angles, Convention, Frame, Order }
@@ -88,4 +89,9 @@ pub fn random_angles(edit rng: random.Rng, size: F64) -> Angles {
 
 pub fn all_conventions() -> List<Convention> {
   Order.all.flat_map(order => Frame.all.map(frame => Convention { order, frame }))
+}
+
+// The two second angles at which an order locks, which are also the ends of its standard range.
+pub fn locked_seconds(order: Order) -> (F64, F64) {
+  if order.name[0] == order.name[2] { (0.0, pi) } else { (-pi / 2.0, pi / 2.0) }
 }
