@@ -24,3 +24,6 @@ pub const tolerance = euler.tolerance
 
 // Gimbal lock is reported when the first and third axes are within this many radians of lining up.
 pub const lock_margin = euler.lock_margin
+
+// A previous sample with a larger angle is refused, since floats there are too coarse to follow it.
+pub const max_previous_angle = euler.max_previous_angle

@@ -1,6 +1,6 @@
 // Euler angles: three successive turns, and the conventions that say which axes they're about.
 
-part solve
+part solve, nearest
 
 import math { pi, tau }
 import vectors { Axis, vec3 }

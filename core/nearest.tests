@@ -1,0 +1,104 @@
+import random
+import ./model { Matrix, all_conventions, locked_seconds, random_angles, random_rotation }
+
+fn distance(a: Angles, b: Angles) -> F64 {
+  (a.first - b.first).hypot(a.second - b.second).hypot(a.third - b.third)
+}
+
+// Searches a grid of triples around `known`, and lets the matrices say which are equivalent to it.
+fn nearest_by_search(convention: Convention, known: Angles, previous: Angles) -> F64 {
+  rotation = Matrix.of_angles(convention, known)
+  var least = F64.infinity()
+  for first in by_half_turns(known.first, previous.first) {
+    for second in by_half_turns(known.second, previous.second)
+        + by_half_turns(-known.second, previous.second) {
+      for third in by_half_turns(known.third, previous.third) {
+        candidate = Angles { first, second, third }
+        if Matrix.of_angles(convention, candidate).gap(rotation) < 1e-12 {
+          least = min(least, distance(candidate, previous))
+        }
+      }
+    }
+  }
+
+  least
+}
+
+// Returns the angles that are a number of half turns from `angle`, and within 4 of `target`.
+fn by_half_turns(angle: F64, target: F64) -> List<F64> {
+  List.filled_by(41, n => angle + pi * F64(n - 20)).filter(moved => (moved - target).abs() < 4.0)
+}
+
+test "no equivalent triple is nearer to the previous one" (seed: u32) {
+  var rng = random.new(seed)
+  for convention in all_conventions() {
+    (known, previous) = (random_angles(edit rng, pi), random_angles(edit rng, 20.0))
+    sample = convention.to_angles_near(convention.to_rotation(known), previous)
+    if sample.is_locked { continue }
+    expect Matrix.of_angles(convention, sample.angles).gap(Matrix.of_angles(convention, known))
+      < 1e-13
+    expect distance(sample.angles, previous)
+      .is_near(nearest_by_search(convention, known, previous), 1e-8)
+  }
+}
+
+test "at lock the first angle is kept, and the others are the nearest that fit" (seed: u32) {
+  var rng = random.new(seed)
+  for convention in all_conventions() {
+    (low, high) = locked_seconds(convention.order)
+    for second in [low, high, low + 4.99e-7, high - 4.99e-7] {
+      for size in [4.0, 1e8] {
+        rotation = convention.to_rotation(Angles { ..random_angles(edit rng, pi), second })
+        previous = random_angles(edit rng, size)
+        Sample { angles, is_locked } = convention.to_angles_near(rotation, previous)
+        expect is_locked and angles.first == previous.first
+        expect Matrix.of_angles(convention, angles).gap(Matrix.of(rotation)) < 1e-6
+        expect (angles.second - previous.second).abs() < pi + 1e-7
+        expect (angles.third - previous.third).abs() < pi + 1e-7
+      }
+    }
+  }
+}
+
+test "the tolerance holds at the largest previous angles" (seed: u32) {
+  var rng = random.new(seed)
+  previous = Angles { first: 1e8, second: -1e8, third: 1e8 }
+  for convention in all_conventions() {
+    rotation = random_rotation(edit rng)
+    angles = convention.to_angles_near(rotation, previous).angles
+    expect Matrix.of_angles(convention, angles).gap(Matrix.of(rotation)) < 1e-6
+  }
+}
+
+test "an angle carries on past a half turn, and a pitch past the vertical" {
+  aircraft = Convention { order: :zyx }
+  (before, after) = each(
+    (Angles.from_degrees(179.0, 0.0, 0.0), Angles.from_degrees(181.0, 0.0, 0.0)),
+    (Angles.from_degrees(30.0, 89.0, 10.0), Angles.from_degrees(30.0, 91.0, 10.0)),
+  )
+  expect distance(aircraft.to_angles_near(aircraft.to_rotation(after), before).angles, after)
+    < 1e-12
+}
+
+test "of two angles that are equally near, the greater is chosen" {
+  half_turn = Rotation.from_quaternion(0.0, each(1.0, -1.0), 0.0, 0.0)
+  rest = Angles { first: 0.0, second: 0.0, third: 0.0 }
+  expect Convention { order: :xyz }.to_angles_near(half_turn, rest).angles
+    == Angles { ..rest, first: pi }
+}
+
+test "a previous sample that can't be followed is refused" {
+  (bad, problem) = each(
+    (F64.nan(), Problem.not_finite),
+    (F64.infinity(), Problem.not_finite),
+    (-1.0000001e8, Problem.wound_too_far),
+  )
+  (first, second, third) = each((bad, 0.0, 0.0), (0.0, bad, 0.0), (0.0, 0.0, bad))
+  previous = Angles { first, second, third }
+  _ = Convention { order: :xyz }.to_angles_near(Rotation.identity(), previous) catch e {
+    expect e == problem
+    return
+  }
+
+  panic("it wasn't refused")
+}
