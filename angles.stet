@@ -11,6 +11,7 @@ import ./core/problem
 import ./core/rotation
 
 pub type Problem = problem.Problem
+pub type BadSample = problem.BadSample
 pub type Rotation = rotation.Rotation
 
 pub type Order = euler.Order
@@ -27,3 +28,70 @@ pub const lock_margin = euler.lock_margin
 
 // A previous sample with a larger angle is refused, since floats there are too coarse to follow it.
 pub const max_previous_angle = euler.max_previous_angle
+
+// Converts angles from one convention to another. The result is the one nearest `previous`, which
+// is in the convention `to`. Without that, it's in the standard ranges.
+pub fn convert(angles: Angles, from: Convention, to: Convention, previous: Angles? = none) -> Sample
+    fails Problem {
+  claim succeeds
+    == (angles.is_finite()
+      and if previous is some(before) { before.can_be_followed() } else { true })
+
+  claim if succeeds and result.is_locked {
+    identical(result.angles.first, previous?.first else 0.0)
+  }
+
+  orientation = from.to_rotation(angles)
+  match previous {
+    some(before) => to.to_angles_near(orientation, before)
+    none => to.to_angles(orientation)
+  }
+}
+
+// Converts each sample of a track as `convert` does, following on from the one before it. To
+// convert a long track in pieces, pass the last angles of one piece as the next one's `previous`.
+pub fn convert_track(
+  track: [Angles],
+  from: Convention,
+  to: Convention,
+  previous: Angles? = none,
+) -> List<Sample> fails BadSample {
+  claim if succeeds { result.size == track.size }
+  claim if succeeds {
+    every i, sample in result {
+      identical(sample, convert(track[i], from, to, angles_before(i, result, previous)))
+    }
+  }
+
+  claim if succeeds { keeps_first_at_lock(result, previous) }
+
+  var samples = List<Sample>(), last = previous
+  samples.reserve(track.size)
+  for index, angles in track {
+    invariant samples.size == index and identical(last, angles_before(index, samples, previous))
+    invariant keeps_first_at_lock(samples, previous)
+    invariant every i, done in samples {
+      identical(done, convert(track[i], from, to, angles_before(i, samples, previous)))
+    }
+
+    sample = convert(angles, from, to, last) catch e { fail BadSample { index, problem: e } }
+    samples.push(sample)
+    last = sample.angles
+  }
+
+  samples
+}
+
+// The angles that the sample at `index` follows on from.
+spec fn angles_before(index: Int, samples: [Sample], previous: Angles?) -> Angles? {
+  if 0 < index <= samples.size { samples[index - 1].angles } else { previous }
+}
+
+// Whether each locked sample has the first angle of the one before it, or 0 if there's none.
+spec fn keeps_first_at_lock(samples: [Sample], previous: Angles?) -> Bool {
+  every i, sample in samples {
+    if sample.is_locked {
+      identical(sample.angles.first, angles_before(i, samples, previous)?.first else 0.0)
+    }
+  }
+}

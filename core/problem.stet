@@ -11,3 +11,10 @@ pub Problem is Shown {
     }
   }
 }
+
+// The sample of a track that couldn't be converted, counting from 0.
+pub data BadSample { index: Int, problem: Problem }
+
+pub BadSample is Shown {
+  fn text(self) -> Text { "can't convert sample {@index}: {@problem}" }
+}

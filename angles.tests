@@ -1,0 +1,115 @@
+import math { pi }
+import random
+import ./core/model { Matrix, all_conventions, locked_seconds, random_angles }
+
+const aircraft = Convention { order: :zyx }
+const camera = Convention { order: :yxz }
+
+fn largest_change(a: Angles, b: Angles) -> F64 {
+  max((a.first - b.first).abs(), max((a.second - b.second).abs(), (a.third - b.third).abs()))
+}
+
+test "the stated limits are those in the README" {
+  expect tolerance == 1e-6 and lock_margin == 5e-7 and max_previous_angle == 1e8
+}
+
+test "every convention converts to every other" {
+  (from, to) = (each(all_conventions()), each(all_conventions()))
+  angles = each(Angles.from_degrees(25.0, -130.0, 400.0), Angles.from_degrees(90.0, 90.0, -90.0))
+  converted = convert(angles, from, to).angles
+  expect Matrix.of_angles(to, converted).gap(Matrix.of_angles(from, angles)) < 1e-14
+}
+
+test "any angles are either refused or converted within the tolerance" (
+  angles: Angles,
+  from: Convention,
+  to: Convention,
+  previous: Angles?,
+) {
+  sample = convert(angles, from, to, previous) catch _ {
+    rest = Angles { first: 0.0, second: 0.0, third: 0.0 }
+    expect not (angles.is_finite() and largest_change(previous else rest, rest) <= 1e8)
+    return
+  }
+
+  expect Matrix.of_angles(to, sample.angles).gap(Matrix.of_angles(from, angles)) < 1e-6
+}
+
+test "a track has one sample for each one given, describing the same rotation" (
+  seed: u32,
+  size: u8,
+  from: Convention,
+  to: Convention,
+) {
+  var rng = random.new(seed)
+  track = List.filled_by(size, _ => random_angles(edit rng, 10.0))
+  samples = convert_track(track, from, to)
+  expect samples.size == track.size
+  for i, sample in samples {
+    expect Matrix.of_angles(to, sample.angles).gap(Matrix.of_angles(from, track[i])) < 1e-6
+    if i > 0 {
+      expect largest_change(sample.angles, samples[i - 1].angles) < pi + 1e-9
+    }
+  }
+}
+
+test "a smooth tumble comes back as it was, through every lock and every wrap" {
+  convention = each(all_conventions())
+  (lock, _) = locked_seconds(convention.order)
+
+  // The second angle lands on a lock at every 20th sample, for two whole turns.
+  tumble = List.filled_by(90, i => Angles {
+    first: 0.3 + 0.11 * F64(i),
+    second: lock + pi * F64(i + 5) / 20.0,
+    third: 1.0 - 0.13 * F64(i),
+  })
+
+  source = Convention { order: :yzx, frame: :extrinsic }
+  wrapped = tumble.map(angles => convert(angles, convention, source).angles)
+  samples = convert_track(wrapped, source, convention)
+  for i, sample in samples {
+    expect sample.is_locked == ((i + 5) % 20 == 0)
+    if sample.is_locked {
+      expect sample.angles.first == samples[i - 1].angles.first
+      expect largest_change(sample.angles, tumble[i]).is_near(0.11, 1e-12)
+    } else {
+      expect largest_change(sample.angles, tumble[i]) < 1e-12
+    }
+  }
+}
+
+test "while a track stays locked, only its third angle moves" {
+  track = List.filled_by(100, i => Angles.from_degrees(10.0 * F64(i), 90.0, 0.0))
+  previous = Angles.from_degrees(40.0, 85.0, 30.0)
+  for i, sample in convert_track(track, aircraft, aircraft, previous) {
+    expect sample.is_locked and sample.angles.first == previous.first
+    expected = Angles.from_degrees(40.0, 90.0, 40.0 - 10.0 * F64(i))
+    expect largest_change(sample.angles, expected) < 1e-12
+  }
+}
+
+test "a track may be converted in pieces" (seed: u32) {
+  var rng = random.new(seed)
+  track = List.filled_by(20, _ => random_angles(edit rng, pi))
+  start = convert_track(track[..7], aircraft, camera)
+  rest = convert_track(track[7..], aircraft, camera, start[6].angles)
+  expect start + rest == convert_track(track, aircraft, camera)
+}
+
+test "an empty track stays empty" { expect convert_track([], aircraft, camera).is_empty() }
+
+test "a bad sample fails the track, and is named" {
+  good = Angles.from_degrees(10.0, 20.0, 30.0)
+  track = [good, good, Angles { ..good, second: F64.nan() }, good]
+  expect convert_track(track, aircraft, camera) fails BadSample { index: 2, problem: :not_finite }
+  expect "{BadSample { index: 2, problem: :not_finite }}"
+    == "can't convert sample 2: a number is infinite or NaN"
+}
+
+test "a track that winds too far is stopped" {
+  spin = List.filled_by(4, i => Angles { first: 1e8 - 1.5 + F64(i), second: 0.0, third: 0.0 })
+  expect convert_track(spin, aircraft, aircraft, spin[0]) fails BadSample {
+    index: 3,
+    problem: :wound_too_far,
+  }
+}
