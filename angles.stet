@@ -9,6 +9,7 @@ must not panic
 import ./core/euler
 import ./core/problem
 import ./core/rotation
+import ./core/swing_twist
 
 pub type Problem = problem.Problem
 pub type BadSample = problem.BadSample
@@ -19,6 +20,8 @@ pub type Frame = euler.Frame
 pub type Convention = euler.Convention
 pub type Angles = euler.Angles
 pub type Sample = euler.Sample
+
+pub type SwingTwist = swing_twist.SwingTwist
 
 // Converted angles describe a rotation that's within this many radians of the one given.
 pub const tolerance = euler.tolerance

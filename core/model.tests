@@ -1,5 +1,5 @@
-// What the tests compare the package with: rotations as plain matrices, from the textbook. Nothing
-// here uses the package's arithmetic.
+// What the tests compare the package with: rotations as plain matrices, from the textbook. The
+// matrices use none of the package's arithmetic.
 
 import math { pi }
 import random
@@ -94,4 +94,15 @@ pub fn all_conventions() -> List<Convention> {
 // The two second angles at which an order locks, which are also the ends of its standard range.
 pub fn locked_seconds(order: Order) -> (F64, F64) {
   if order.name[0] == order.name[2] { (0.0, pi) } else { (-pi / 2.0, pi / 2.0) }
+}
+
+pub fn random_perpendicular(edit rng: random.Rng, axis: Vector) -> Vector {
+  // The second product removes what rounding left along the axis.
+  vector = axis.cross(axis.cross(random_axis(edit rng)))
+  vector / vector.length()
+}
+
+// Makes a test's input: a twist about `axis`, and then a swing about `hinge`.
+pub fn posed(axis: Vector, hinge: Vector, swing: F64, twist: F64) -> Rotation {
+  Rotation.from_axis_angle(hinge, swing).times(Rotation.from_axis_angle(axis, twist))
 }

@@ -26,7 +26,7 @@ pub fn Convention.to_angles(self, rotation: Rotation) -> Sample {
 }
 
 // Returns the angle, plus the whole turns that bring it nearest to `target`. A tie goes upward.
-fn wind_near(angle: F64, target: F64) -> F64 {
+internal fn wind_near(angle: F64, target: F64) -> F64 {
   angle + tau * ((target - angle) / tau).round_half_ceiling()
 }
 

@@ -1,0 +1,37 @@
+// Splits a rotation into a twist about an axis, such as a bone, and a swing of that axis.
+
+import math { pi }
+import ./euler { lock_margin, wind_near }
+import ./problem { Problem }
+import ./rotation { Rotation, Vector, about, unit_vector }
+
+// The rotation is `swing.times(twist)`. It twists about the axis, and then swings the axis to where
+// it ends up by the shortest way.
+pub data SwingTwist {
+  swing: Rotation,
+  twist: Rotation,
+  swing_angle: F64,  // This is from 0 to pi.
+  twist_angle: F64,  // This is from -pi to pi, counterclockwise as seen from the axis's tip.
+}
+
+// Splits a rotation about an axis of any length but zero. If the axis ends up reversed, to within
+// `lock_margin`, then every way there is as short and any twist would do, so the twist is 0.
+pub fn SwingTwist.of(rotation: Rotation, axis: Vector) -> SwingTwist fails Problem {
+  split(rotation, unit_vector(axis), twist_if_reversed: 0.0)
+}
+
+// The axis has to have a length of 1.
+internal fn split(rotation: Rotation, axis: Vector, twist_if_reversed: F64) -> SwingTwist {
+  along = rotation.vector_part().dot(axis)
+  swing_angle = 2.0 * across(rotation, axis).length().atan2(rotation.w.hypot(along))
+  is_reversed = swing_angle >= pi - lock_margin
+  twist_angle = if is_reversed { twist_if_reversed } else { 2.0 * along.atan2(rotation.w) }
+  twist = about(axis, twist_angle)
+  swing = rotation.times(twist.inverse())
+  SwingTwist { swing, twist, swing_angle, twist_angle: wind_near(twist_angle, 0.0) }
+}
+
+// Returns the part of the quaternion's vector that's at right angles to the axis.
+fn across(rotation: Rotation, axis: Vector) -> Vector {
+  rotation.vector_part() - axis * rotation.vector_part().dot(axis)
+}
