@@ -7,6 +7,7 @@ pub module
 must not panic
 
 import ./core/euler
+import ./core/limits
 import ./core/problem
 import ./core/rotation
 import ./core/swing_twist
@@ -22,6 +23,9 @@ pub type Angles = euler.Angles
 pub type Sample = euler.Sample
 
 pub type SwingTwist = swing_twist.SwingTwist
+pub type Limits = limits.Limits
+pub type Hits = limits.Hits
+pub type Clamped = limits.Clamped
 
 // Converted angles describe a rotation that's within this many radians of the one given.
 pub const tolerance = euler.tolerance
@@ -31,6 +35,9 @@ pub const lock_margin = euler.lock_margin
 
 // A previous sample with a larger angle is refused, since floats there are too coarse to follow it.
 pub const max_previous_angle = euler.max_previous_angle
+
+// A swing or a twist that's over its limit by no more than this many radians counts as within it.
+pub const limit_slack = limits.limit_slack
 
 // Converts angles from one convention to another. The result is the one nearest `previous`, which
 // is in the convention `to`. Without that, it's in the standard ranges.

@@ -1,6 +1,6 @@
 // Why the package refused its input.
 
-pub type Problem = not_finite | zero_length | wound_too_far
+pub type Problem = not_finite | zero_length | wound_too_far | bad_cone | bad_twist_range
 
 pub Problem is Shown {
   fn text(self) -> Text {
@@ -8,6 +8,8 @@ pub Problem is Shown {
       :not_finite => "a number is infinite or NaN"
       :zero_length => "an axis or a quaternion has a length of zero"
       :wound_too_far => "the previous sample has an angle beyond max_previous_angle"
+      :bad_cone => "the cone's angle has to be from 0 to pi radians"
+      :bad_twist_range => "the twist limits have to be in order, and from -2 pi to 2 pi radians"
     }
   }
 }

@@ -31,6 +31,12 @@ internal fn split(rotation: Rotation, axis: Vector, twist_if_reversed: F64) -> S
   SwingTwist { swing, twist, swing_angle, twist_angle: wind_near(twist_angle, 0.0) }
 }
 
+// Returns the unit vector about which the swing turns by `swing_angle`, or zero if there's no
+// swing.
+internal fn SwingTwist.hinge(self, axis: Vector) -> Vector {
+  across(@swing, axis).normalize_or_zero() * 1.0.copysign(@swing.w)
+}
+
 // Returns the part of the quaternion's vector that's at right angles to the axis.
 fn across(rotation: Rotation, axis: Vector) -> Vector {
   rotation.vector_part() - axis * rotation.vector_part().dot(axis)

@@ -1,0 +1,89 @@
+// Keeps a joint's swing within a cone, and its twist within a range.
+
+import math { pi, tau }
+import ./euler { wind_near }
+import ./problem { Problem }
+import ./rotation { Rotation, Vector, about, unit_vector }
+import ./swing_twist { SwingTwist }
+
+// An angle that's over a limit by no more than this many radians counts as within it. Otherwise
+// rounding would put a pose that's exactly at its limit outside, as it would one that was just
+// clamped. The rounding is worst for the twist of an axis that's nearly reversed, at about 3e-9.
+pub const limit_slack = 1e-8
+
+// What a joint may do, measured from its rest pose, which is the identity.
+pub type Limits {
+  pub readonly axis: Vector,  // This has a length of 1.
+  pub readonly cone: F64,
+  pub readonly min_twist: F64,
+  pub readonly max_twist: F64,
+}
+
+// Which limits an orientation was beyond.
+pub data Hits { cone: Bool = false, min_twist: Bool = false, max_twist: Bool = false }
+
+pub fn Hits.any(self) -> Bool { @cone or @min_twist or @max_twist }
+
+pub data Clamped { rotation: Rotation, hits: Hits }
+
+// `axis` is what the joint twists about, and may have any length but zero. `cone` is how far that
+// axis may swing in any direction, from 0 to pi. The twist limits are from -2 pi to 2 pi, so their
+// range may cross a half turn. One that spans a whole turn leaves the twist free.
+pub fn Limits.new(axis: Vector, cone: F64, min_twist: F64, max_twist: F64) -> Limits fails Problem {
+  claim succeeds
+    == (axis.is_finite()
+      and (axis.x != 0.0 or axis.y != 0.0 or axis.z != 0.0)
+      and 0.0 <= cone <= pi
+      and -tau <= min_twist <= max_twist <= tau)
+
+  claim if succeeds {
+    result.cone == cone and result.min_twist == min_twist and result.max_twist == max_twist
+  }
+
+  // Larger limits would add nothing. They're most likely degrees, and would never be hit.
+  if not (0.0 <= cone <= pi) { fail :bad_cone }
+  if not (-tau <= min_twist <= max_twist <= tau) { fail :bad_twist_range }
+  Limits { axis: unit_vector(axis), cone, min_twist, max_twist }
+}
+
+// Whether an orientation is within the limits, give or take `limit_slack`.
+pub fn Limits.contains(self, rotation: Rotation) -> Bool {
+  parts = @measure(rotation)
+  parts.swing_angle <= @cone + limit_slack
+    and @min_twist - limit_slack <= parts.twist_angle <= @max_twist + limit_slack
+}
+
+// Returns an orientation that's within the limits as it is. Otherwise the axis is swung straight
+// back to the cone's edge, and the twist goes to whichever end of its range is nearer around the
+// circle. Clamping one leaves the other as it was.
+pub fn Limits.clamp(self, rotation: Rotation) -> Clamped {
+  claim if @contains(rotation) {
+    identical(result.rotation, rotation) and result.hits == Hits {}
+  }
+
+  // Nothing is changed without a report.
+  claim result.hits != Hits {} or identical(result.rotation, rotation)
+
+  parts = @measure(rotation)
+  hits = Hits {
+    cone: parts.swing_angle > @cone + limit_slack,
+    min_twist: parts.twist_angle < @min_twist - limit_slack,
+    max_twist: parts.twist_angle > @max_twist + limit_slack,
+  }
+
+  if not hits.any() { return Clamped { rotation, hits } }
+
+  // An angle that's only within the slack is clamped too, so that rounding can't take it outside.
+  swing = if parts.swing_angle > @cone { about(parts.hinge(@axis), @cone) } else { parts.swing }
+  twist = about(@axis, parts.twist_angle.clamp(@min_twist, @max_twist))
+  Clamped { rotation: swing.times(twist), hits }
+}
+
+// Splits a rotation, with its twist angle wound to be comparable with the limits. A reversed axis
+// could have any twist, so it gets the allowed one that's nearest to 0.
+fn Limits.measure(self, rotation: Rotation) -> SwingTwist {
+  middle = (@min_twist + @max_twist) / 2.0
+  least_twist = wind_near(0.0, middle).clamp(@min_twist, @max_twist)
+  parts = swing_twist.split(rotation, @axis, twist_if_reversed: least_twist)
+  SwingTwist { ..parts, twist_angle: wind_near(parts.twist_angle, middle) }
+}

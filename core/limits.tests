@@ -1,0 +1,125 @@
+import random
+import ./model { Matrix, posed, random_axis, random_perpendicular, random_rotation, uniform }
+import ./model { x_axis, y_axis, z_axis }
+
+fn limits_in_degrees(cone: F64, min_twist: F64, max_twist: F64) -> Limits {
+  Limits.new(z_axis, cone.to_radians(), min_twist.to_radians(), max_twist.to_radians())
+}
+
+fn pose_in_degrees(swing: F64, twist: F64) -> Rotation {
+  posed(z_axis, x_axis, swing.to_radians(), twist.to_radians())
+}
+
+// The ends of each range, and a twist range of no width, come up often.
+fn random_limits(edit rng: random.Rng) -> Limits {
+  cones = [0.0, 1e-9, pi - 5e-7, pi - 1e-7, pi, uniform(edit rng, 0.0, pi), rng.float()]
+  low = [-tau, -pi, 0.0, uniform(edit rng, -tau, tau), -rng.float()][rng.below(5)]
+  high = [low, tau, uniform(edit rng, low, tau), min(low + rng.float(), tau)][rng.below(4)]
+  Limits.new(random_axis(edit rng), cones[rng.below(cones.size)], low, high)
+}
+
+// How far apart two angles are around the circle.
+fn arc(a: F64, b: F64) -> F64 { (a - b).sin().atan2((a - b).cos()).abs() }
+
+test "each limit is clamped and reported apart from the others" {
+  (given, expected, hits) = each(
+    ((30.0, 10.0), (30.0, 10.0), Hits {}),
+    ((70.0, 10.0), (45.0, 10.0), Hits { cone: true }),
+    ((30.0, 50.0), (30.0, 20.0), Hits { max_twist: true }),
+    ((30.0, -50.0), (30.0, -10.0), Hits { min_twist: true }),
+    ((-170.0, 90.0), (-45.0, 20.0), Hits { cone: true, max_twist: true }),
+    ((30.0, -178.0), (30.0, 20.0), Hits { max_twist: true }),
+    ((45.00001, 20.00001), (45.0, 20.0), Hits { cone: true, max_twist: true }),
+  )
+
+  clamped = limits_in_degrees(45.0, -10.0, 20.0).clamp(pose_in_degrees(given.0, given.1))
+  expect clamped.hits == hits
+  expect clamped.rotation.angle_to(pose_in_degrees(expected.0, expected.1)) < 1e-14
+}
+
+test "a twist range may cross a half turn" {
+  limits = limits_in_degrees(45.0, 150.0, 210.0)
+  expect limits.contains(pose_in_degrees(0.0, each(150.0, 180.0, -160.0)))
+  expect limits.clamp(pose_in_degrees(0.0, -140.0)).hits == Hits { max_twist: true }
+  expect limits.clamp(pose_in_degrees(0.0, 140.0)).hits == Hits { min_twist: true }
+}
+
+test "clamping a pose is clamping the two angles that it was made from" (seed: u32) {
+  var rng = random.new(seed)
+  for _ in 0..50 {
+    limits = random_limits(edit rng)
+    (low, high) = (limits.min_twist, limits.max_twist)
+    hinge = random_perpendicular(edit rng, limits.axis)
+    (swing, twist) = (uniform(edit rng, 0.0, 3.14), uniform(edit rng, -pi, pi))
+    is_twist_allowed = [-tau, 0.0, tau].any(turn => low <= twist + turn <= high)
+    nearer_end = if arc(twist, low) < arc(twist, high) { low } else { high }
+    expected = Matrix.turn(hinge, min(swing, limits.cone))
+      .times(Matrix.turn(limits.axis, if is_twist_allowed { twist } else { nearer_end }))
+
+    pose = posed(limits.axis, hinge, swing, twist)
+    Clamped { rotation, hits } = limits.clamp(pose)
+    expect Matrix.of(rotation).gap(expected) < 1e-11
+    expect limits.contains(pose) == (swing <= limits.cone and is_twist_allowed)
+    expect hits.cone == (swing > limits.cone)
+    expect [hits.min_twist, hits.max_twist].count(hit => hit)
+      == if is_twist_allowed { 0 } else { 1 }
+    expect (not hits.min_twist or nearer_end == low) and (not hits.max_twist or nearer_end == high)
+  }
+}
+
+test "a pose that's within its limits, or exactly at them, comes back untouched" (seed: u32) {
+  var rng = random.new(seed)
+  for _ in 0..20 {
+    limits = random_limits(edit rng)
+    (low, high) = (limits.min_twist, limits.max_twist)
+    for swing in [0.0, limits.cone * rng.float(), limits.cone] {
+      for twist in [low, uniform(edit rng, low, high), high] {
+        pose = posed(limits.axis, random_perpendicular(edit rng, limits.axis), swing, twist)
+        expect limits.clamp(pose) == Clamped { rotation: pose, hits: Hits {} }
+      }
+    }
+  }
+}
+
+test "what was clamped is within its limits, even if its axis was all but reversed" (seed: u32) {
+  var rng = random.new(seed)
+  for _ in 0..20 {
+    limits = random_limits(edit rng)
+    hinge = random_perpendicular(edit rng, limits.axis)
+    for swing in [0.0, limits.cone + 1e-8, pi * rng.float(), pi - 5.01e-7, pi - 5e-7, pi] {
+      for twist in [uniform(edit rng, -pi, pi), limits.max_twist + 1e-8] {
+        clamped = limits.clamp(posed(limits.axis, hinge, swing, twist)).rotation
+        expect limits.contains(clamped)
+        tip = Matrix.of(clamped).apply(limits.axis)
+        expect tip.cross(limits.axis).length().atan2(tip.dot(limits.axis)) < limits.cone + 1.001e-8
+      }
+    }
+  }
+}
+
+test "a quaternion and its negative are clamped alike" (seed: u32) {
+  var rng = random.new(seed)
+  (limits, pose) = (random_limits(edit rng), random_rotation(edit rng))
+  negative = Rotation.from_quaternion(-pose.w, -pose.x, -pose.y, -pose.z)
+  (a, b) = (limits.clamp(pose), limits.clamp(negative))
+  expect a.hits == b.hits and a.rotation.angle_to(b.rotation) < 1e-12
+}
+
+test "a reversed axis hits only the cone, and gets the least twist that's allowed" {
+  (low, high, twist) = each((-10.0, 20.0, 0.0), (30.0, 60.0, 30.0), (200.0, 350.0, -10.0))
+  reversed = Rotation.from_quaternion(0.0, 1.0, 0.0, 0.0)
+  clamped = limits_in_degrees(45.0, low, high).clamp(reversed)
+  parts = SwingTwist.of(clamped.rotation, z_axis)
+  expect clamped.hits == Hits { cone: true }
+  expect parts.swing_angle.is_near(pi / 4.0, 1e-14)
+  expect parts.twist_angle.is_near(twist.to_radians(), 1e-14)
+  expect limits_in_degrees(180.0, low, high).contains(reversed)
+}
+
+test "limits that make no sense are refused" {
+  expect Limits.new(y_axis, each(-0.1, 45.0, F64.nan()), 0.0, 0.0) fails :bad_cone
+  (low, high) = each((0.2, 0.1), (-30.0, 0.0), (0.0, 30.0), (F64.nan(), 0.0), (0.0, F64.nan()))
+  expect Limits.new(y_axis, 1.0, low, high) fails :bad_twist_range
+  expect Limits.new(y_axis * 0.0, 1.0, 0.0, 0.0) fails :zero_length
+  expect Limits.new(y_axis * F64.infinity(), 1.0, 0.0, 0.0) fails :not_finite
+}
