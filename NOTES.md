@@ -19,3 +19,12 @@
 5. An orientation within my limits comes back untouched.
 6. A clamped orientation is within my limits, and I'm told exactly which limits it hit.
 7. A bad number is refused. It never crashes my program or comes back as a wrong answer.
+
+## Other rules that a user would notice
+- If two angles a whole turn apart are equally near, the greater is chosen.
+- At gimbal lock, the second angle is given as exactly the locking angle, plus any whole turns.
+- A track whose angles wind beyond `max_previous_angle` fails at the next sample.
+- A twist range may cross a half turn, as 150° to 210° does. One that spans a whole turn is never hit.
+- If the swing reverses the axis, to within `lock_margin`, any twist would fit. `SwingTwist.of` gives
+  0. Limits take the allowed twist that's nearest to 0, so only the cone can be hit.
+- A quaternion or an axis may have any length but zero. A unit quaternion is kept bit for bit.
