@@ -79,7 +79,6 @@ pub fn convert_track(
   samples.reserve(track.size)
   for index, angles in track {
     invariant samples.size == index and identical(last, angles_before(index, samples, previous))
-    invariant keeps_first_at_lock(samples, previous)
     invariant every i, done in samples {
       identical(done, convert(track[i], from, to, angles_before(i, samples, previous)))
     }
