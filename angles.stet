@@ -47,6 +47,14 @@ pub fn convert(angles: Angles, from: Convention, to: Convention, previous: Angle
     == (angles.is_finite()
       and if previous is some(before) { before.can_be_followed() } else { true })
 
+  claim if fails {
+    if angles.is_finite() and previous is some(before) and before.is_finite() {
+      fails :wound_too_far
+    } else {
+      fails :not_finite
+    }
+  }
+
   claim if succeeds and result.is_locked {
     identical(result.angles.first, previous?.first else 0.0)
   }

@@ -46,12 +46,15 @@ pub fn Angles.to_degrees(self) -> (F64, F64, F64) {
 }
 
 pub fn Angles.is_finite(self) -> Bool {
+  claim result == [@first, @second, @third].all(angle => angle.abs() < F64.infinity())
+
   @first.is_finite() and @second.is_finite() and @third.is_finite()
 }
 
 // Returns the rotation that the angles describe. They may have any finite size.
 pub fn Convention.to_rotation(self, angles: Angles) -> Rotation fails Problem {
   claim succeeds == angles.is_finite()
+  claim if fails { fails :not_finite }
 
   if not angles.is_finite() { fail :not_finite }
   first = rotation.about(direction(@order.first), angles.first)

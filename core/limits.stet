@@ -3,7 +3,7 @@
 import math { pi, tau }
 import ./euler { wind_near }
 import ./problem { Problem }
-import ./rotation { Rotation, Vector, about, unit_vector }
+import ./rotation { Rotation, Vector, about, has_direction, unit_vector }
 import ./swing_twist { SwingTwist }
 
 // An angle that's over a limit by no more than this many radians counts as within it. Otherwise
@@ -30,11 +30,19 @@ pub data Clamped { rotation: Rotation, hits: Hits }
 // axis may swing in any direction, from 0 to pi. The twist limits are from -2 pi to 2 pi, so their
 // range may cross a half turn. One that spans a whole turn leaves the twist free.
 pub fn Limits.new(axis: Vector, cone: F64, min_twist: F64, max_twist: F64) -> Limits fails Problem {
-  claim succeeds
-    == (axis.is_finite()
-      and (axis.x != 0.0 or axis.y != 0.0 or axis.z != 0.0)
-      and 0.0 <= cone <= pi
-      and -tau <= min_twist <= max_twist <= tau)
+  spec is_cone_good = 0.0 <= cone <= pi
+  spec is_range_good = -tau <= min_twist <= max_twist <= tau
+
+  claim succeeds == (has_direction(axis) and is_cone_good and is_range_good)
+  claim if fails problem {
+    match problem {
+      :bad_cone => not is_cone_good
+      :bad_twist_range => not is_range_good
+      :not_finite => not axis.is_finite()
+      :zero_length => axis.is_finite() and not has_direction(axis)
+      :wound_too_far => false
+    }
+  }
 
   claim if succeeds {
     result.cone == cone and result.min_twist == min_twist and result.max_twist == max_twist

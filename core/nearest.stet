@@ -12,6 +12,10 @@ pub const max_previous_angle = 1e8
 pub fn Convention.to_angles_near(self, rotation: Rotation, previous: Angles) -> Sample
     fails Problem {
   claim succeeds == previous.can_be_followed()
+  claim if fails {
+    if previous.is_finite() { fails :wound_too_far } else { fails :not_finite }
+  }
+
   claim if succeeds and result.is_locked { identical(result.angles.first, previous.first) }
 
   if not previous.is_finite() { fail :not_finite }

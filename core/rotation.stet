@@ -27,6 +27,10 @@ pub fn Rotation.from_quaternion(w: F64, x: F64, y: F64, z: F64) -> Rotation fail
   claim succeeds
     == ([w, x, y, z].all(part => part.is_finite()) and [w, x, y, z].any(part => part != 0.0))
 
+  claim if fails {
+    if [w, x, y, z].all(part => part.is_finite()) { fails :zero_length } else { fails :not_finite }
+  }
+
   if not (w.is_finite() and vec3(x, y, z).is_finite()) { fail :not_finite }
   largest = max(w.abs(), vec3(x, y, z).max_abs_component())
   if largest == 0.0 { fail :zero_length }
@@ -40,6 +44,11 @@ pub fn Rotation.from_quaternion(w: F64, x: F64, y: F64, z: F64) -> Rotation fail
 // Returns the rotation by `angle` radians about `axis`, counterclockwise as seen from its tip. The
 // axis may have any length but zero.
 pub fn Rotation.from_axis_angle(axis: Vector, angle: F64) -> Rotation fails Problem {
+  claim succeeds == (angle.is_finite() and has_direction(axis))
+  claim if fails {
+    if angle.is_finite() and axis.is_finite() { fails :zero_length } else { fails :not_finite }
+  }
+
   if not angle.is_finite() { fail :not_finite }
   about(unit_vector(axis), angle)
 }
@@ -85,6 +94,11 @@ internal fn unit_vector(axis: Vector) -> Vector fails Problem {
   if largest == 0.0 { fail :zero_length }
   scaled = axis.map(part => part / largest)
   scaled / scaled.length()
+}
+
+// Whether a vector can serve as an axis.
+pub spec fn has_direction(axis: Vector) -> Bool {
+  axis.is_finite() and (axis.x != 0.0 or axis.y != 0.0 or axis.z != 0.0)
 }
 
 internal fn Rotation.vector_part(self) -> Vector { vec3(@x, @y, @z) }

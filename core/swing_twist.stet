@@ -3,7 +3,7 @@
 import math { pi }
 import ./euler { lock_margin, wind_near }
 import ./problem { Problem }
-import ./rotation { Rotation, Vector, about, unit_vector }
+import ./rotation { Rotation, Vector, about, has_direction, unit_vector }
 
 // The rotation is `swing.times(twist)`. It twists about the axis, and then swings the axis to where
 // it ends up by the shortest way.
@@ -17,6 +17,11 @@ pub data SwingTwist {
 // Splits a rotation about an axis of any length but zero. If the axis ends up reversed, to within
 // `lock_margin`, then every way there is as short and any twist would do, so the twist is 0.
 pub fn SwingTwist.of(rotation: Rotation, axis: Vector) -> SwingTwist fails Problem {
+  claim succeeds == has_direction(axis)
+  claim if fails {
+    if axis.is_finite() { fails :zero_length } else { fails :not_finite }
+  }
+
   split(rotation, unit_vector(axis), twist_if_reversed: 0.0)
 }
 
