@@ -31,6 +31,12 @@ pub fn Rotation.from_quaternion(w: F64, x: F64, y: F64, z: F64) -> Rotation fail
     if [w, x, y, z].all(part => part.is_finite()) { fails :zero_length } else { fails :not_finite }
   }
 
+  claim if is_unit(w, x, y, z) {
+    succeeds and identical((result.w, result.x, result.y, result.z), (w, x, y, z))
+  }
+
+  claim if succeeds { result.is_unit() }
+
   if not (w.is_finite() and vec3(x, y, z).is_finite()) { fail :not_finite }
   largest = max(w.abs(), vec3(x, y, z).max_abs_component())
   if largest == 0.0 { fail :zero_length }
@@ -38,8 +44,26 @@ pub fn Rotation.from_quaternion(w: F64, x: F64, y: F64, z: F64) -> Rotation fail
   if given.squared_length().is_near(1.0, length_slack) { return given }
 
   // Dividing by the largest part first keeps the squares from overflowing or vanishing.
-  given.divided_by(largest).normalized()
+  scaled = given.divided_by(largest)
+  prove scaled.has_no_part_beyond(1.0)
+  proof largest_becomes_one(w, largest)
+  proof largest_becomes_one(x, largest)
+  proof largest_becomes_one(y, largest)
+  proof largest_becomes_one(z, largest)
+  prove scaled.w.abs() >= 1.0
+    or scaled.x.abs() >= 1.0
+    or scaled.y.abs() >= 1.0
+    or scaled.z.abs() >= 1.0
+  prove scaled.is_moderate()
+  scaled.normalized()
 }
+
+// Whether a quaternion has a length of 1, apart from rounding.
+pub spec fn is_unit(w: F64, x: F64, y: F64, z: F64) -> Bool {
+  (w * w + x * x + y * y + z * z - 1.0).abs() <= 1e-14
+}
+
+pub spec fn Rotation.is_unit(self) -> Bool { is_unit(@w, @x, @y, @z) }
 
 // Returns the rotation by `angle` radians about `axis`, counterclockwise as seen from its tip. The
 // axis may have any length but zero.
@@ -49,19 +73,29 @@ pub fn Rotation.from_axis_angle(axis: Vector, angle: F64) -> Rotation fails Prob
     if angle.is_finite() and axis.is_finite() { fails :zero_length } else { fails :not_finite }
   }
 
+  tested claim if succeeds { result.is_unit() }
+
   if not angle.is_finite() { fail :not_finite }
   about(unit_vector(axis), angle)
 }
 
 // Returns the rotation that applies `other` first and then this one, as a product of matrices does.
 pub fn Rotation.times(self, other: Rotation) -> Rotation {
-  // Without normalizing, the length would drift over a long chain of products.
-  Rotation {
+  claim if @is_unit() and other.is_unit() { result.is_unit() }
+
+  product = Rotation {
     w: @w * other.w - @x * other.x - @y * other.y - @z * other.z,
     x: @w * other.x + @x * other.w + @y * other.z - @z * other.y,
     y: @w * other.y - @x * other.z + @y * other.w + @z * other.x,
     z: @w * other.z + @x * other.y - @y * other.x + @z * other.w,
-  }.normalized()
+  }
+
+  prove if @is_unit() { @has_no_part_beyond(1.01) }
+  prove if other.is_unit() { other.has_no_part_beyond(1.01) }
+  prove if @is_unit() and other.is_unit() { product.is_moderate() }
+
+  // Without normalizing, the length would drift over a long chain of products.
+  product.normalized()
 }
 
 pub fn Rotation.inverse(self) -> Rotation { Rotation { w: @w, x: -@x, y: -@y, z: -@z } }
@@ -105,8 +139,28 @@ internal fn Rotation.vector_part(self) -> Vector { vec3(@x, @y, @z) }
 
 fn Rotation.squared_length(self) -> F64 { @w * @w + @x * @x + @y * @y + @z * @z }
 
-fn Rotation.normalized(self) -> Rotation { @divided_by(@squared_length().sqrt()) }
+fn Rotation.normalized(self) -> Rotation {
+  claim if @is_moderate() { result.is_unit() }
+
+  @divided_by(@squared_length().sqrt())
+}
+
+// Whether a quaternion is far from both overflow and zero, so that it's safe to normalize.
+spec fn Rotation.is_moderate(self) -> Bool { @has_no_part_beyond(5.0) and @squared_length() >= 0.5 }
+
+spec fn Rotation.has_no_part_beyond(self, limit: F64) -> Bool {
+  @w.abs() <= limit and @x.abs() <= limit and @y.abs() <= limit and @z.abs() <= limit
+}
 
 fn Rotation.divided_by(self, divisor: F64) -> Rotation {
   Rotation { w: @w / divisor, x: @x / divisor, y: @y / divisor, z: @z / divisor }
+}
+
+proof fn largest_becomes_one(part: F64, largest: F64) {
+  require largest.is_finite(), largest > 0.0
+
+  claim if part.abs() == largest { (part / largest).abs() >= 1.0 }
+
+  prove if part >= largest { part / largest >= 1.0 }
+  prove if part <= -largest { part / largest <= -1.0 }
 }

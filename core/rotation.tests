@@ -29,6 +29,26 @@ test "a unit quaternion is kept bit for bit" (seed: u32) {
   expect Rotation.from_quaternion(unit.w, unit.x, unit.y, unit.z) == unit
 }
 
+// The proof covers the length of the result. This is about its direction.
+test "any quaternion that's accepted points the way that it was given" (given: [F64; 4]) {
+  [w, x, y, z] = given
+  unit = Rotation.from_quaternion(w, x, y, z) catch _ { return }
+  expected = proportions(given)
+  for i, part in proportions([unit.w, unit.x, unit.y, unit.z]) {
+    expect part.is_near(expected[i], 1e-15)
+  }
+}
+
+fn proportions(parts: [F64]) -> List<F64> {
+  largest = parts.map(part => part.abs()).max() else panic("a quaternion has parts")
+  parts.map(part => part / largest)
+}
+
+test "a length that's off by rounding is kept, and one that's off by more is mended" {
+  expect Rotation.from_quaternion(0.0, 0.0, 1.000000000000001, 0.0).y == 1.000000000000001
+  expect Rotation.from_quaternion(0.0, 0.0, 1.00000000000001, 0.0).y == 1.0
+}
+
 test "a quaternion or an axis may have any length" {
   size = each(5e-324, 1e-200, 0.7, 1e200, F64.max_value())
   expected = Matrix.turn(vec3(1.0, 1.0, 1.0) / 3.0.sqrt(), 2.0 * pi / 3.0)
