@@ -43,10 +43,7 @@ pub const limit_slack = limits.limit_slack
 // is in the convention `to`. Without that, it's in the standard ranges.
 pub fn convert(angles: Angles, from: Convention, to: Convention, previous: Angles? = none) -> Sample
     fails Problem {
-  claim succeeds
-    == (angles.is_finite()
-      and if previous is some(before) { before.can_be_followed() } else { true })
-
+  claim succeeds == can_convert(angles, previous)
   claim if fails {
     if angles.is_finite() and previous is some(before) and before.is_finite() {
       fails :wound_too_far
@@ -83,10 +80,21 @@ pub fn convert_track(
 
   claim if succeeds { keeps_first_at_lock(result, previous) }
 
+  // It fails just when `convert` refuses a sample, and names the first of those, and its problem.
+  claim succeeds == converts_up_to(track.size, track, from, to, previous)
+  claim if fails BadSample { index, problem } {
+    0 <= index < track.size
+      and converts_up_to(index, track, from, to, previous)
+      and convert(track[index], from, to, reached(index, track, from, to, previous)) fails refusal
+      and refusal == problem
+  }
+
   var samples = List<Sample>(), last = previous
   samples.reserve(track.size)
   for index, angles in track {
     invariant samples.size == index and identical(last, angles_before(index, samples, previous))
+    invariant identical(last, reached(index, track, from, to, previous))
+    invariant converts_up_to(index, track, from, to, previous)
     invariant every i, done in samples {
       identical(done, convert(track[i], from, to, angles_before(i, samples, previous)))
     }
@@ -97,6 +105,36 @@ pub fn convert_track(
   }
 
   samples
+}
+
+// The angles that a track has reached, once `count` samples have been converted one after another.
+spec fn reached(
+  count: Int,
+  track: [Angles],
+  from: Convention,
+  to: Convention,
+  previous: Angles?,
+) -> Angles? {
+  if not (0 < count <= track.size) { return previous }
+  before = reached(count - 1, track, from, to, previous)
+  if convert(track[count - 1], from, to, before) returns sample { sample.angles } else { before }
+}
+
+// Whether each of the first `count` samples is finite, and comes after angles that can be followed.
+spec fn converts_up_to(
+  count: Int,
+  track: [Angles],
+  from: Convention,
+  to: Convention,
+  previous: Angles?,
+) -> Bool {
+  every i, angles in track {
+    if i < count { can_convert(angles, reached(i, track, from, to, previous)) }
+  }
+}
+
+spec fn can_convert(angles: Angles, previous: Angles?) -> Bool {
+  angles.is_finite() and if previous is some(before) { before.can_be_followed() } else { true }
 }
 
 // The angles that the sample at `index` follows on from.

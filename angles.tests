@@ -107,6 +107,24 @@ test "a bad sample fails the track, and is named" {
     == "can't convert sample 2: a number is infinite or NaN"
 }
 
+test "of several bad samples, the first is named" {
+  good = Angles.from_degrees(10.0, 20.0, 30.0)
+  bad = Angles { ..good, third: each(F64.nan(), -F64.infinity()) }
+  index = each(0..3)
+  track = List.filled(index, good) + [bad, good, bad]
+  expect convert_track(track, aircraft, camera) fails refusal
+    and refusal == BadSample { index, problem: :not_finite }
+}
+
+test "a bad previous sample fails the first sample, and isn't read if there's none" {
+  (first, problem) = each((F64.nan(), Problem.not_finite), (2e8, Problem.wound_too_far))
+  good = Angles.from_degrees(10.0, 20.0, 30.0)
+  previous = Angles { ..good, first }
+  expect convert_track([], aircraft, camera, previous).is_empty()
+  expect convert_track([good, good], aircraft, camera, previous) fails refusal
+    and refusal == BadSample { index: 0, problem }
+}
+
 test "a track that winds too far is stopped" {
   spin = List.filled_by(4, i => Angles { first: 1e8 - 1.5 + F64(i), second: 0.0, third: 0.0 })
   expect convert_track(spin, aircraft, aircraft, spin[0]) fails BadSample {
