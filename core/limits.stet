@@ -3,7 +3,7 @@
 import math { pi, tau }
 import ./euler { wind_near }
 import ./problem { Problem }
-import ./rotation { Rotation, Vector, about, has_direction, unit_vector }
+import ./rotation { Rotation, Vector, about, has_direction, is_unit, unit_vector }
 import ./swing_twist { SwingTwist }
 
 // An angle that's over a limit by no more than this many radians counts as within it. Otherwise
@@ -18,11 +18,16 @@ pub type Limits {
   pub readonly min_twist: F64,
   pub readonly max_twist: F64,
 }
+  claim 0.0 <= @cone <= pi and -tau <= @min_twist <= @max_twist <= tau
 
 // Which limits an orientation was beyond.
 pub data Hits { cone: Bool = false, min_twist: Bool = false, max_twist: Bool = false }
 
-pub fn Hits.any(self) -> Bool { @cone or @min_twist or @max_twist }
+pub fn Hits.any(self) -> Bool {
+  claim result == (self != Hits {})
+
+  @cone or @min_twist or @max_twist
+}
 
 pub data Clamped { rotation: Rotation, hits: Hits }
 
@@ -72,11 +77,20 @@ pub fn Limits.clamp(self, rotation: Rotation) -> Clamped {
   // Nothing is changed without a report.
   claim result.hits != Hits {} or identical(result.rotation, rotation)
 
+  // Whatever is outside is reported, and the hits are the limits that it's beyond.
+  spec measured = @measure(rotation)
+  claim result.hits.any() == not @contains(rotation)
+  claim result.hits.cone == not (measured.swing_angle <= @cone + 1e-8)
+  claim result.hits.min_twist == (measured.twist_angle < @min_twist - 1e-8)
+  claim result.hits.max_twist == not (measured.twist_angle <= @max_twist + 1e-8)
+  claim not (result.hits.min_twist and result.hits.max_twist)
+
+  // No angle should be NaN, but that rests on trigonometry. With `not`, one would count as a hit.
   parts = @measure(rotation)
   hits = Hits {
-    cone: parts.swing_angle > @cone + limit_slack,
+    cone: not (parts.swing_angle <= @cone + limit_slack),
     min_twist: parts.twist_angle < @min_twist - limit_slack,
-    max_twist: parts.twist_angle > @max_twist + limit_slack,
+    max_twist: not (parts.twist_angle <= @max_twist + limit_slack),
   }
 
   if not hits.any() { return Clamped { rotation, hits } }
@@ -85,6 +99,15 @@ pub fn Limits.clamp(self, rotation: Rotation) -> Clamped {
   swing = if parts.swing_angle > @cone { about(parts.hinge(@axis), @cone) } else { parts.swing }
   twist = about(@axis, parts.twist_angle.clamp(@min_twist, @max_twist))
   Clamped { rotation: swing.times(twist), hits }
+}
+
+// A caller's unit quaternion that's within the limits comes back as the same four numbers.
+pub proof fn quaternion_is_untouched(limits: Limits, w: F64, x: F64, y: F64, z: F64) {
+  require is_unit(w, x, y, z)
+
+  spec given = Rotation.from_quaternion(w, x, y, z)
+  spec back = limits.clamp(given).rotation
+  claim if limits.contains(given) { identical((back.w, back.x, back.y, back.z), (w, x, y, z)) }
 }
 
 // Splits a rotation, with its twist angle wound to be comparable with the limits. A reversed axis

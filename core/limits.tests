@@ -37,6 +37,20 @@ test "each limit is clamped and reported apart from the others" {
   expect clamped.rotation.angle_to(pose_in_degrees(expected.0, expected.1)) < 1e-14
 }
 
+test "each limit is hit just beyond the slack, and not just within it" {
+  limits = Limits.new(z_axis, 1.0, -0.3, 0.8)
+  over = each(0.99e-8, 1.01e-8)
+  (swing, twist, hits) = each(
+    (1.0 + over, 0.0, Hits { cone: true }),
+    (0.5, -0.3 - over, Hits { min_twist: true }),
+    (0.5, 0.8 + over, Hits { max_twist: true }),
+  )
+
+  pose = posed(z_axis, x_axis, swing, twist)
+  expect limits.contains(pose) == (over < 1e-8)
+  expect limits.clamp(pose).hits == if over < 1e-8 { Hits {} } else { hits }
+}
+
 test "a twist range may cross a half turn" {
   limits = limits_in_degrees(45.0, 150.0, 210.0)
   expect limits.contains(pose_in_degrees(0.0, each(150.0, 180.0, -160.0)))
