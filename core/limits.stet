@@ -3,7 +3,7 @@
 import math { pi, tau }
 import ./euler { wind_near }
 import ./problem { Problem }
-import ./rotation { Rotation, Vector, about, has_direction, is_unit, unit_vector }
+import ./rotation { Rotation, Vector, about, has_direction, is_unit_quaternion, unit_vector }
 import ./swing_twist { SwingTwist }
 
 // An angle that's over a limit by no more than this many radians counts as within it. Otherwise
@@ -103,7 +103,7 @@ pub fn Limits.clamp(self, rotation: Rotation) -> Clamped {
 
 // A caller's unit quaternion that's within the limits comes back as the same four numbers.
 pub proof fn quaternion_is_untouched(limits: Limits, w: F64, x: F64, y: F64, z: F64) {
-  require is_unit(w, x, y, z)
+  require is_unit_quaternion(w, x, y, z)
 
   spec given = Rotation.from_quaternion(w, x, y, z)
   spec back = limits.clamp(given).rotation

@@ -31,7 +31,7 @@ pub fn Rotation.from_quaternion(w: F64, x: F64, y: F64, z: F64) -> Rotation fail
     if [w, x, y, z].all(part => part.is_finite()) { fails :zero_length } else { fails :not_finite }
   }
 
-  claim if is_unit(w, x, y, z) {
+  claim if is_unit_quaternion(w, x, y, z) {
     succeeds and identical((result.w, result.x, result.y, result.z), (w, x, y, z))
   }
 
@@ -59,11 +59,11 @@ pub fn Rotation.from_quaternion(w: F64, x: F64, y: F64, z: F64) -> Rotation fail
 }
 
 // Whether a quaternion has a length of 1, apart from rounding.
-pub spec fn is_unit(w: F64, x: F64, y: F64, z: F64) -> Bool {
+pub spec fn is_unit_quaternion(w: F64, x: F64, y: F64, z: F64) -> Bool {
   (w * w + x * x + y * y + z * z - 1.0).abs() <= 1e-14
 }
 
-pub spec fn Rotation.is_unit(self) -> Bool { is_unit(@w, @x, @y, @z) }
+pub spec fn Rotation.is_unit(self) -> Bool { is_unit_quaternion(@w, @x, @y, @z) }
 
 // Returns the rotation by `angle` radians about `axis`, counterclockwise as seen from its tip. The
 // axis may have any length but zero.
