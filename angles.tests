@@ -54,6 +54,28 @@ test "a track has one sample for each one given, describing the same rotation" (
   }
 }
 
+// Angles on a grid of 45 degrees are full of locks and ties, which random ones never meet.
+type Eighths = Int where -8 <= it <= 8
+
+test "a track of locks and ties is never refused, and keeps every rule" (
+  steps: List<(Eighths, Eighths, Eighths)>,
+  from: Convention,
+  to: Convention,
+) {
+  track = steps.map(((a, b, c)) => Angles.from_degrees(F64(45 * a), F64(45 * b), F64(45 * c)))
+  samples = convert_track(track, from, to)
+  expect samples.size == track.size
+  var before = Angles { first: 0.0, second: 0.0, third: 0.0 }
+  for i, sample in samples {
+    given = Matrix.of_angles(from, track[i])
+    expect Matrix.of_angles(to, sample.angles).gap(given) < 1e-12
+    expect largest_change(sample.angles, before) < pi + 1e-12
+    expect sample.is_locked == (given.distance_from_lock(to) < 5e-7)
+    expect not sample.is_locked or sample.angles.first == before.first
+    before = sample.angles
+  }
+}
+
 test "a smooth tumble comes back as it was, through every lock and every wrap" {
   convention = each(all_conventions())
   (lock, _) = locked_seconds(convention.order)

@@ -65,6 +65,15 @@ pub fn Matrix.gap(self, other: Matrix) -> F64 {
   (differences.sum(difference => difference.length_squared()) / 2.0).sqrt()
 }
 
+// Returns the sine of the angle between a convention's first and third axes, in this orientation.
+// One of the two stays fixed in space, and the other is fixed in the body.
+pub fn Matrix.distance_from_lock(self, convention: Convention) -> F64 {
+  first = [x_axis, y_axis, z_axis][convention.order.name[0] - 'x']
+  third = [x_axis, y_axis, z_axis][convention.order.name[2] - 'x']
+  (in_space, in_body) = if convention.frame is :intrinsic { (first, third) } else { (third, first) }
+  in_space.cross(@apply(in_body)).length()
+}
+
 pub fn uniform(edit rng: random.Rng, low: F64, high: F64) -> F64 {
   low + (high - low) * rng.float()
 }

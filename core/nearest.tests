@@ -60,6 +60,16 @@ test "at lock the first angle is kept, and the others are the nearest that fit" 
   }
 }
 
+test "at lock the second angle is exactly the locking angle, plus whole turns" {
+  convention = each(all_conventions())
+  (low, high) = locked_seconds(convention.order)
+  (lock, turns) = (each(low, high), each(0.0, 1.0, -3.0))
+  given = Angles { first: 0.4, second: lock + 3e-7, third: -1.2 }
+  previous = Angles { ..given, second: given.second + tau * turns }
+  sample = convention.to_angles_near(convention.to_rotation(given), previous)
+  expect sample.is_locked and sample.angles.second == lock + tau * turns
+}
+
 test "the tolerance holds at the largest previous angles" (seed: u32) {
   var rng = random.new(seed)
   previous = Angles { first: 1e8, second: -1e8, third: 1e8 }

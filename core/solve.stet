@@ -19,10 +19,23 @@ pub data Sample { angles: Angles, is_locked: Bool }
 // first is 0.
 pub fn Convention.to_angles(self, rotation: Rotation) -> Sample {
   claim if result.is_locked { result.angles.first == 0.0 }
+  claim if result.is_locked { @order.locks_at(result.angles.second) }
+  tested claim if rotation.is_unit() { result.angles.is_in_standard_ranges(@order) }
 
   Sample { angles, is_locked } = solve(self, rotation, first_if_locked: 0.0)
   first = if is_locked { angles.first } else { wind_near(angles.first, 0.0) }
   Sample { angles: Angles { ..angles, first, third: wind_near(angles.third, 0.0) }, is_locked }
+}
+
+// Whether a second angle lines the first and third axes up exactly.
+spec fn Order.locks_at(self, second: F64) -> Bool {
+  if @first == @third { second == 0.0 or second == pi } else { second.abs() == pi / 2.0 }
+}
+
+spec fn Angles.is_in_standard_ranges(self, order: Order) -> Bool {
+  @first.abs() <= pi
+    and @third.abs() <= pi
+    and if order.first == order.third { 0.0 <= @second <= pi } else { @second.abs() <= pi / 2.0 }
 }
 
 // Returns the angle, plus the whole turns that bring it nearest to `target`. A tie goes upward.
