@@ -111,6 +111,62 @@ test "what was clamped is within its limits, even if its axis was all but revers
   }
 }
 
+// Small whole numbers and multiples of 45 degrees give exact half turns, reversals and ties.
+type Small = Int where -2 <= it <= 2
+type Eighths = Int where -8 <= it <= 8
+
+test "at exact half turns and ties, the hits are those that the matrices find" (
+  quaternion: [Small; 4],
+  direction: [Small; 3],
+  ends: (Eighths, Eighths),
+) {
+  if quaternion == [0; 4] or direction == [0; 3] { return }
+  [w, x, y, z] = quaternion
+  pose = Rotation.from_quaternion(F64(w), F64(x), F64(y), F64(z))
+  axis = x_axis * F64(direction[0]) + y_axis * F64(direction[1]) + z_axis * F64(direction[2])
+  (low, high) = (F64(min(ends.0, ends.1)) * pi / 4.0, F64(max(ends.0, ends.1)) * pi / 4.0)
+  (swing, twist) = Matrix.of(pose).swing_and_twist(axis / axis.length())
+  for cone in [0.0, pi / 4.0, pi / 2.0, pi] {
+    Clamped { rotation, hits } = Limits.new(axis, cone, low, high).clamp(pose)
+    expect hits.cone == (swing > cone + 1e-8)
+    expect (hits.min_twist or hits.max_twist) == is_twist_beyond(twist, low, high)
+    (new_swing, new_twist) = Matrix.of(rotation).swing_and_twist(axis / axis.length())
+    expect new_swing.is_near(min(swing, cone), 1e-13)
+    expect not is_twist_beyond(new_twist, low, high)
+  }
+}
+
+fn is_twist_beyond(twist: F64?, low: F64, high: F64) -> Bool {
+  twist is some(angle)
+    and not [-tau, 0.0, tau].any(turn => low - 1e-8 <= angle + turn <= high + 1e-8)
+}
+
+test "a twist range of a whole turn is never hit, even where its ends meet" {
+  low = each(-tau, -pi, -1.0, 0.0)
+  limits = Limits.new(z_axis, 1.0, low, low + tau)
+  twist = low + each(0.0, tau) + each(0.0, 1e-15, -1e-15, 1e-7, -1e-7, pi)
+  expect limits.clamp(posed(z_axis, x_axis, 0.5, twist)).hits == Hits {}
+}
+
+test "any quaternion is clamped to within any limits" (
+  quaternion: [F64; 4],
+  axis: Vector,
+  seed: u32,
+) {
+  var rng = random.new(seed)
+  [w, x, y, z] = quaternion
+  pose = Rotation.from_quaternion(w, x, y, z) catch _ { return }
+  for _ in 0..20 {
+    ranges = random_limits(edit rng)
+    limits = Limits.new(axis, ranges.cone, ranges.min_twist, ranges.max_twist) catch _ { return }
+    clamped = limits.clamp(pose).rotation
+
+    // A caller who stores the four numbers, and clamps them again, gets them back.
+    stored = Rotation.from_quaternion(clamped.w, clamped.x, clamped.y, clamped.z)
+    expect limits.clamp(stored) == Clamped { rotation: clamped, hits: Hits {} }
+  }
+}
+
 test "a quaternion and its negative are clamped alike" (seed: u32) {
   var rng = random.new(seed)
   (limits, pose) = (random_limits(edit rng), random_rotation(edit rng))
