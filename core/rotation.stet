@@ -100,10 +100,15 @@ pub fn Rotation.times(self, other: Rotation) -> Rotation {
 
 pub fn Rotation.inverse(self) -> Rotation { Rotation { w: @w, x: -@x, y: -@y, z: -@z } }
 
-// Returns where the rotation takes a vector.
+// Returns where the rotation takes a vector. It refuses none, and one that isn't finite gives one
+// that isn't either.
 pub fn Rotation.rotate(self, vector: Vector) -> Vector {
-  sideways = @vector_part().cross(vector) * 2.0
-  vector + sideways * @w + @vector_part().cross(sideways)
+  claim if not vector.is_finite() { not result.is_finite() }
+
+  // The tip moves by up to twice the vector's length, which could overflow, so it goes in halves.
+  sideways = @vector_part().cross(vector)
+  half_move = sideways * @w + @vector_part().cross(sideways)
+  vector + half_move + half_move
 }
 
 // Returns the angle of the smallest turn that takes this rotation to `other`, from 0 to pi.

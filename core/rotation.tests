@@ -57,6 +57,13 @@ test "a quaternion or an axis may have any length" {
   expect Matrix.of(about_axis).gap(expected) < 1e-14
 }
 
+test "a vector may be nearly as long as the largest float" {
+  axis = each(z_axis, vec3(0.0, 0.6, 0.8), vec3(0.6, 0.8, 0.0))
+  (angle, length) = (each(pi, 2.0), each(1e308, 1.79e308))
+  turned = Rotation.from_axis_angle(axis, angle).rotate(x_axis * length)
+  expect (turned.map(part => part / length) - Matrix.turn(axis, angle).x).length() < 1e-14
+}
+
 test "an angle may have any size" {
   angle = each(1e18, -F64.max_value())
   expect Matrix.of(Rotation.from_axis_angle(x_axis, angle)).gap(Matrix.turn(x_axis, angle)) < 1e-14
