@@ -101,7 +101,7 @@ test "what was clamped is within its limits, even if its axis was all but revers
     limits = random_limits(edit rng)
     hinge = random_perpendicular(edit rng, limits.axis)
     for swing in [0.0, limits.cone + 1e-8, pi * rng.float(), pi - 5.01e-7, pi - 5e-7, pi] {
-      for twist in [uniform(edit rng, -pi, pi), limits.max_twist + 1e-8] {
+      for twist in [uniform(edit rng, -pi, pi), limits.min_twist - 1e-8, limits.max_twist + 1e-8] {
         clamped = limits.clamp(posed(limits.axis, hinge, swing, twist)).rotation
         expect limits.contains(clamped)
         tip = Matrix.of(clamped).apply(limits.axis)
@@ -184,6 +184,13 @@ test "a reversed axis hits only the cone, and gets the least twist that's allowe
   expect parts.swing_angle.is_near(pi / 4.0, 1e-14)
   expect parts.twist_angle.is_near(twist.to_radians(), 1e-14)
   expect limits_in_degrees(180.0, low, high).contains(reversed)
+}
+
+test "an axis that's all but reversed is swung back the shorter way" {
+  // A whole turn more negates the quaternion.
+  swing = pi - 4e-7 + each(0.0, tau)
+  clamped = limits_in_degrees(45.0, -10.0, 20.0).clamp(posed(z_axis, x_axis, swing, 0.0))
+  expect clamped.rotation.angle_to(pose_in_degrees(45.0, 0.0)) < 1e-14
 }
 
 test "limits that make no sense are refused" {

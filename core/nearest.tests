@@ -97,6 +97,13 @@ test "of two angles that are equally near, the greater is chosen" {
     == Angles { ..rest, first: pi }
 }
 
+test "of two triples that are equally near, the one with the standard second angle is chosen" {
+  convention = Convention { order: :xyx }
+  tilted = convention.to_rotation(Angles { first: 0.0, second: each(1.0, -1.0), third: 0.0 })
+  between = Angles { first: pi / 2.0, second: 0.0, third: pi / 2.0 }
+  expect convention.to_angles_near(tilted, between).angles.second.is_near(1.0, 1e-15)
+}
+
 test "a previous sample that can't be followed is refused" {
   (bad, problem) = each(
     (F64.nan(), Problem.not_finite),

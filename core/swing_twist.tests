@@ -24,6 +24,11 @@ test "any rotation is its swing times its twist" (seed: u32) {
   expect 0.0 <= parts.swing_angle <= pi and parts.twist_angle.abs() <= pi
 }
 
+test "a twist just short of a half turn keeps its sign" {
+  twist = each(pi - 1e-12, 1e-12 - pi)
+  expect SwingTwist.of(posed(z_axis, x_axis, 0.5, twist), z_axis).twist_angle.is_near(twist, 1e-14)
+}
+
 test "a reversed axis has no twist" {
   (short_by, twist) = each((0.0, 0.0), (4.9e-7, 0.0), (5.1e-7, 1.0))
   rotation = posed(z_axis, x_axis, pi - short_by, 1.0)

@@ -1,0 +1,9 @@
+test "each problem says what was wrong" {
+  expect Problem.all.map(problem => "{problem}") == [
+    "a number is infinite or NaN",
+    "an axis or a quaternion has a length of zero",
+    "the previous sample has an angle beyond max_previous_angle",
+    "the cone's angle has to be from 0 to pi radians",
+    "the twist limits have to be in order, and from -2 pi to 2 pi radians",
+  ]
+}
