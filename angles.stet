@@ -94,6 +94,8 @@ pub fn convert_track(
   for index, angles in track {
     invariant samples.size == index and identical(last, angles_before(index, samples, previous))
     invariant identical(last, reached(index, track, from, to, previous))
+
+    // This is why the sample that fails is the first bad one.
     invariant converts_up_to(index, track, from, to, previous)
     invariant every i, done in samples {
       identical(done, convert(track[i], from, to, angles_before(i, samples, previous)))

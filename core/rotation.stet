@@ -167,5 +167,7 @@ proof fn largest_becomes_one(part: F64, largest: F64) {
   claim if part.abs() == largest { (part / largest).abs() >= 1.0 }
 
   prove if part >= largest { part / largest >= 1.0 }
+
+  // A negative part is the mirror image.
   prove if part <= -largest { part / largest <= -1.0 }
 }

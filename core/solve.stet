@@ -44,7 +44,6 @@ internal fn wind_near(angle: F64, target: F64) -> F64 {
   claim if is_in_range { (result - target).abs() <= pi + 1e-6 }
 
   turns = (target - angle) / tau
-  prove if is_in_range { turns.abs() <= 5e7 }
   prove if is_in_range { (turns.round_half_ceiling() - turns).abs() <= 0.50000002 }
   proof lands_near(angle, target, turns.round_half_ceiling())
   angle + tau * turns.round_half_ceiling()
