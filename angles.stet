@@ -56,6 +56,14 @@ pub fn convert(angles: Angles, from: Convention, to: Convention, previous: Angle
     identical(result.angles.first, previous?.first else 0.0)
   }
 
+  // This passes on what's proved of `to_angles_near` and `to_angles`, such as the nearer triple.
+  claim if succeeds {
+    match previous {
+      some(before) => identical(result, to.to_angles_near(from.to_rotation(angles), before))
+      none => identical(result, to.to_angles(from.to_rotation(angles)))
+    }
+  }
+
   orientation = from.to_rotation(angles)
   match previous {
     some(before) => to.to_angles_near(orientation, before)
