@@ -10,6 +10,9 @@
 - **What is the tolerance?** The spec leaves it to be stated. It's 1e-6 radians, so that data that
   went through 32-bit floats or six decimal places can still count as locked.
 - **What shape is the cone?** Circular, and centered on the twist axis.
+- **Should rule 7 reach the calls that can't fail, and an empty track?** They're left as they were,
+  since none gives a wrong answer: `rotate` and the conversions of degrees pass a bad number on, and an
+  empty track never reads `previous`. README.md says which calls refuse what.
 
 ## Rules that must always hold
 1. My converted angles describe the rotation that I gave, within the tolerance, even at gimbal lock.
@@ -22,9 +25,10 @@
 
 ## Other rules that a user would notice
 - If two angles a whole turn apart are equally near, the greater is chosen.
+- If the triples on the two sides of gimbal lock are equally near, the one chosen has its second angle
+  in the standard range, apart from whole turns.
 - At gimbal lock, the second angle is given as exactly the locking angle, plus any whole turns.
 - A track whose angles wind beyond `max_previous_angle` fails at the next sample.
 - A twist range may cross a half turn, as 150° to 210° does. One that spans a whole turn is never hit.
 - If the swing reverses the axis, to within `lock_margin`, any twist would fit. `SwingTwist.of` gives
   0. Limits take the allowed twist that's nearest to 0, so only the cone can be hit.
-- A quaternion or an axis may have any length but zero. A unit quaternion is kept bit for bit.
