@@ -100,7 +100,7 @@ spec fn squared_changes(from: Angles, to: Angles) -> F64 {
 }
 
 // The 1e-6 is for rounding at the largest previous angles.
-pub spec fn Angles.is_within_half_turn(self, other: Angles) -> Bool {
+spec fn Angles.is_within_half_turn(self, other: Angles) -> Bool {
   (@first - other.first).abs() <= pi + 1e-6
     and (@second - other.second).abs() <= pi + 1e-6
     and (@third - other.third).abs() <= pi + 1e-6
