@@ -111,6 +111,21 @@ test "while a track stays locked, only its third angle moves" {
   }
 }
 
+test "a climb that was recorded to six decimal places keeps its yaw through the vertical" {
+  // The yaw is 120 degrees and the roll is 0, while the pitch goes 80, 90, 100.
+  recording = [
+    Angles { first: -1.369937, second: -0.51485, third: 1.670718 },
+    Angles { first: -1.570796, second: -0.523599, third: 1.570796 },
+    Angles { first: -1.771656, second: -0.51485, third: 1.470874 },
+  ]
+
+  for i, sample in convert_track(recording, Convention { order: :xyz }, aircraft) {
+    expected = Angles.from_degrees(120.0, 80.0 + 10.0 * F64(i), 0.0)
+    expect largest_change(sample.angles, expected) < 1e-5
+    expect sample.is_locked == (i == 1)
+  }
+}
+
 test "a track may be converted in pieces" (seed: u32) {
   var rng = random.new(seed)
   track = List.filled_by(20, _ => random_angles(edit rng, pi))
