@@ -1,6 +1,6 @@
 import random
 import ./model { Matrix, posed, random_axis, random_perpendicular, random_rotation, uniform }
-import ./model { x_axis, y_axis, z_axis }
+import ./model { random_whole_degrees, read_back, x_axis, y_axis, z_axis }
 
 fn limits_in_degrees(cone: F64, min_twist: F64, max_twist: F64) -> Limits {
   Limits.new(z_axis, cone.to_radians(), min_twist.to_radians(), max_twist.to_radians())
@@ -184,6 +184,16 @@ test "a reversed axis hits only the cone, and gets the least twist that's allowe
   expect parts.swing_angle.is_near(pi / 4.0, 1e-14)
   expect parts.twist_angle.is_near(twist.to_radians(), 1e-14)
   expect limits_in_degrees(180.0, low, high).contains(reversed)
+}
+
+test "a reversed axis hits only the cone, however it was recorded" (seed: u32) {
+  var rng = random.new(seed)
+  for (axis, hinge) in [(x_axis, y_axis), (y_axis, z_axis), (z_axis, x_axis)] {
+    limits = Limits.new(axis, 1.0, 0.3, 0.8)
+    for rotation in read_back(edit rng, posed(axis, hinge, pi, random_whole_degrees(edit rng))) {
+      expect limits.clamp(rotation).hits == Hits { cone: true }
+    }
+  }
 }
 
 test "an axis that's all but reversed is swung back the shorter way" {

@@ -1,6 +1,7 @@
 // What the tests compare the package with: rotations as plain matrices, from the textbook. The
 // matrices use none of the package's arithmetic.
 
+import arrays
 import math { pi }
 import random
 import vectors { vec3 }
@@ -126,3 +127,46 @@ pub fn random_perpendicular(edit rng: random.Rng, axis: Vector) -> Vector {
 pub fn posed(axis: Vector, hinge: Vector, swing: F64, twist: F64) -> Rotation {
   Rotation.from_axis_angle(hinge, swing).times(Rotation.from_axis_angle(axis, twist))
 }
+
+// Angles in whole degrees take in the poses that are all right angles, which random ones never do.
+pub fn random_whole_degrees(edit rng: random.Rng) -> F64 { F64(rng.below(360) - 180).to_radians() }
+
+// Returns what's read back from files that kept a rotation to six decimal places or in 32-bit
+// floats: as a quaternion, and as angles in every convention, wound by up to a turn.
+pub fn read_back(edit rng: random.Rng, rotation: Rotation) -> List<Rotation> {
+  var copies = List<Rotation>()
+  for precision in Precision.all {
+    [w, x, y, z] =
+      arrays.map([rotation.w, rotation.x, rotation.y, rotation.z], n => precision.keep(n))
+    copies.push(Rotation.from_quaternion(w, x, y, z))
+    for convention in all_conventions() {
+      near = Angles {
+        first: random_quarter_turns(edit rng),
+        second: random_quarter_turns(edit rng),
+        third: random_quarter_turns(edit rng),
+      }
+
+      Angles { first, second, third } = convention.to_angles_near(rotation, near).angles
+      kept = Angles {
+        first: precision.keep(first),
+        second: precision.keep(second),
+        third: precision.keep(third),
+      }
+
+      copies.push(convention.to_rotation(kept))
+    }
+  }
+
+  copies
+}
+
+type Precision = six_places | single_float
+
+fn Precision.keep(self, number: F64) -> F64 {
+  match self {
+    :six_places => number.round_to(6)
+    :single_float => F64(F32(number))
+  }
+}
+
+fn random_quarter_turns(edit rng: random.Rng) -> F64 { F64(rng.below(9) - 4) * pi / 2.0 }

@@ -1,5 +1,6 @@
 import random
 import ./model { Matrix, all_conventions, locked_seconds, random_angles, random_rotation }
+import ./model { random_whole_degrees, read_back }
 
 fn distance(a: Angles, b: Angles) -> F64 {
   (a.first - b.first).hypot(a.second - b.second).hypot(a.third - b.third)
@@ -55,6 +56,22 @@ test "at lock the first angle is kept, and the others are the nearest that fit" 
         expect Matrix.of_angles(convention, angles).gap(Matrix.of(rotation)) < 1e-6
         expect (angles.second - previous.second).abs() < pi + 1e-7
         expect (angles.third - previous.third).abs() < pi + 1e-7
+      }
+    }
+  }
+}
+
+test "a locked pose keeps its first angle, however it was recorded" (seed: u32) {
+  var rng = random.new(seed)
+  for convention in all_conventions() {
+    (low, high) = locked_seconds(convention.order)
+    for second in [low, high] {
+      (first, third) = (random_whole_degrees(edit rng), random_whole_degrees(edit rng))
+      pose = Angles { first, second, third }
+      for rotation in read_back(edit rng, convention.to_rotation(pose)) {
+        Sample { angles, is_locked } = convention.to_angles_near(rotation, pose)
+        expect is_locked and angles.first == first and distance(angles, pose) < 2e-6
+        expect Matrix.of_angles(convention, angles).gap(Matrix.of(rotation)) < 1e-6
       }
     }
   }
