@@ -8,7 +8,10 @@
   first and third angles would be nearer.
 - **What does the first angle keep when there's no previous sample?** It's 0.
 - **What is the tolerance?** The spec leaves it to be stated. It's 1e-6 radians, so that data that
-  went through 32-bit floats or six decimal places can still count as locked.
+  went through 32-bit floats or six decimal places can still count as locked. At six places, lock can
+  be missed in two rare cases: the recorded angles are wound by more than four turns, or they're at
+  lock in their own convention too, as when xyz (135°, 90°, 135°) in radians is converted to yzx.
+  Covering those would take a `lock_margin` of 1.2e-6, and so a tolerance of about 2e-6.
 - **What shape is the cone?** Circular, and centered on the twist axis.
 - **Should rule 7 reach the calls that can't fail, and an empty track?** They're left as they were,
   since none gives a wrong answer: `rotate` and the conversions of degrees pass a bad number on, and an

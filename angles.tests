@@ -10,7 +10,7 @@ fn largest_change(a: Angles, b: Angles) -> F64 {
 }
 
 test "the stated limits are those in the README" {
-  expect tolerance == 1e-6 and lock_margin == 5e-7 and max_previous_angle == 1e8
+  expect tolerance == 1e-6 and lock_margin == 9e-7 and max_previous_angle == 1e8
   expect limit_slack == 1e-8
 }
 
@@ -70,7 +70,7 @@ test "a track of locks and ties is never refused, and keeps every rule" (
     given = Matrix.of_angles(from, track[i])
     expect Matrix.of_angles(to, sample.angles).gap(given) < 1e-12
     expect largest_change(sample.angles, before) < pi + 1e-12
-    expect sample.is_locked == (given.distance_from_lock(to) < 5e-7)
+    expect sample.is_locked == (given.distance_from_lock(to) < 9e-7)
     expect not sample.is_locked or sample.angles.first == before.first
     before = sample.angles
   }

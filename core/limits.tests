@@ -12,7 +12,7 @@ fn pose_in_degrees(swing: F64, twist: F64) -> Rotation {
 
 // The ends of each range, and a twist range of no width, come up often.
 fn random_limits(edit rng: random.Rng) -> Limits {
-  cones = [0.0, 1e-9, pi - 5e-7, pi - 1e-7, pi, uniform(edit rng, 0.0, pi), rng.float()]
+  cones = [0.0, 1e-9, pi - 9e-7, pi - 1e-7, pi, uniform(edit rng, 0.0, pi), rng.float()]
   low = [-tau, -pi, 0.0, uniform(edit rng, -tau, tau), -rng.float()][rng.below(5)]
   high = [low, tau, uniform(edit rng, low, tau), min(low + rng.float(), tau)][rng.below(4)]
   Limits.new(random_axis(edit rng), cones[rng.below(cones.size)], low, high)
@@ -100,7 +100,7 @@ test "what was clamped is within its limits, even if its axis was all but revers
   for _ in 0..20 {
     limits = random_limits(edit rng)
     hinge = random_perpendicular(edit rng, limits.axis)
-    for swing in [0.0, limits.cone + 1e-8, pi * rng.float(), pi - 5.01e-7, pi - 5e-7, pi] {
+    for swing in [0.0, limits.cone + 1e-8, pi * rng.float(), pi - 9.01e-7, pi - 9e-7, pi] {
       for twist in [uniform(edit rng, -pi, pi), limits.min_twist - 1e-8, limits.max_twist + 1e-8] {
         clamped = limits.clamp(posed(limits.axis, hinge, swing, twist)).rotation
         expect limits.contains(clamped)

@@ -80,7 +80,7 @@ pub fn Matrix.distance_from_lock(self, convention: Convention) -> F64 {
 pub fn Matrix.swing_and_twist(self, axis: Vector) -> (F64, F64?) {
   tip = @apply(axis)
   swing = axis.cross(tip).length().atan2(axis.dot(tip))
-  if swing >= pi - 5e-7 { return (swing, none) }
+  if swing >= pi - 9e-7 { return (swing, none) }
   side = axis.cross(if axis.x.abs() < 0.5 { x_axis } else { y_axis })
   twisted = turned(@apply(side), axis.cross(tip).normalize_or_zero(), -swing)
   (swing, side.cross(twisted).dot(axis).atan2(side.dot(twisted)))

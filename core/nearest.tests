@@ -47,7 +47,7 @@ test "at lock the first angle is kept, and the others are the nearest that fit" 
   var rng = random.new(seed)
   for convention in all_conventions() {
     (low, high) = locked_seconds(convention.order)
-    for second in [low, high, low + 4.99e-7, high - 4.99e-7] {
+    for second in [low, high, low + 8.99e-7, high - 8.99e-7] {
       for size in [4.0, 1e8] {
         rotation = convention.to_rotation(Angles { ..random_angles(edit rng, pi), second })
         previous = random_angles(edit rng, size)

@@ -50,12 +50,13 @@ test "lock is reported within the margin and no farther, and keeps to the tolera
   for convention in all_conventions() {
     (low, high) = locked_seconds(convention.order)
     for lock in [low, high] {
-      for offset in [0.0, 1e-15, -1e-9, 4.99e-7, -4.99e-7, 5.01e-7, -5.01e-7, 1e-4] {
+      for offset in [0.0, 1e-15, -1e-9, 8.99e-7, -8.99e-7, 9.01e-7, -9.01e-7, 1e-4] {
         given = Angles { ..random_angles(edit rng, pi), second: lock + offset }
         rotation = convention.to_rotation(given)
         Sample { angles, is_locked } = convention.to_angles(rotation)
-        expect is_locked == (offset.abs() < 5e-7)
-        expect error(convention, angles, rotation) < if is_locked { 5e-7 } else { 1e-14 }
+        expect is_locked == (offset.abs() < 9e-7)
+        expect error(convention, angles, rotation)
+          < 1e-14 + if is_locked { offset.abs() } else { 0.0 }
         expect is_in_standard_ranges(convention.order, angles)
       }
     }
