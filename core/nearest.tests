@@ -61,18 +61,19 @@ test "at lock the first angle is kept, and the others are the nearest that fit" 
   }
 }
 
-test "a locked pose keeps its first angle, however it was recorded" (seed: u32) {
+test "a locked pose keeps its first angle, however it was recorded" (
+  seed: u32,
+  convention: Convention,
+) {
   var rng = random.new(seed)
-  for convention in all_conventions() {
-    (low, high) = locked_seconds(convention.order)
-    for second in [low, high] {
-      (first, third) = (random_whole_degrees(edit rng), random_whole_degrees(edit rng))
-      pose = Angles { first, second, third }
-      for rotation in read_back(edit rng, convention.to_rotation(pose)) {
-        Sample { angles, is_locked } = convention.to_angles_near(rotation, pose)
-        expect is_locked and angles.first == first and distance(angles, pose) < 2e-6
-        expect Matrix.of_angles(convention, angles).gap(Matrix.of(rotation)) < 1e-6
-      }
+  (low, high) = locked_seconds(convention.order)
+  for second in [low, high] {
+    (first, third) = (random_whole_degrees(edit rng), random_whole_degrees(edit rng))
+    pose = Angles { first, second, third }
+    for rotation in read_back(edit rng, convention.to_rotation(pose)) {
+      Sample { angles, is_locked } = convention.to_angles_near(rotation, pose)
+      expect is_locked and angles.first == first and distance(angles, pose) < 2e-6
+      expect Matrix.of_angles(convention, angles).gap(Matrix.of(rotation)) < 1e-6
     }
   }
 }
