@@ -12,10 +12,23 @@
   be missed in two rare cases: the recorded angles are wound by more than four turns, or they're at
   lock in their own convention too, as when xyz (135°, 90°, 135°) in radians is converted to yzx.
   Covering those would take a `lock_margin` of 1.2e-6, and so a tolerance of about 2e-6.
+- **Should limits allow for rounded data, as gimbal lock does?** They allow 1e-8 radians. So about two
+  in three clamped poses get a hit again after being stored in 32-bit floats, and a hinge (a cone of 0)
+  about a slanted axis gets one for about four such poses in ten. A 32-bit π is refused as a cone. A
+  slack of a few 1e-6 would stop those hits, and would let poses that far over pass untouched.
+- **Should angles that are equally near, but for rounding, count as a tie?** They don't. So a yaw of
+  180° comes back as -180° at some pitches and rolls. A small allowance would make it always 180°.
+- **Should a clamped quaternion keep the sign of the one given?** It doesn't always, so a sequence of
+  quaternions can change sign where it reaches a limit. The rotation is right either way.
+- **Should a track look ahead at gimbal lock?** It doesn't, since the first angle has to keep its
+  previous value. So zxz (0°, 0°, 0°), (120°, 0°, 0°), (120°, 1°, 0°) comes back as (0°, 0°, 0°),
+  (0°, 0°, 120°), (-60°, -1°, 180°). A track that starts at lock can jump in the same way.
 - **What shape is the cone?** Circular, and centered on the twist axis.
 - **Should rule 7 reach the calls that can't fail, and an empty track?** They're left as they were,
-  since none gives a wrong answer: `rotate` and the conversions of degrees pass a bad number on, and an
-  empty track never reads `previous`. README.md says which calls refuse what.
+  since none gives a wrong answer that's finite: `rotate` and the conversions of degrees pass a bad
+  number on, and an empty track never reads `previous`. `rotate` can also overflow for a vector longer
+  than the largest float, even if each part of the answer would fit. README.md says which calls refuse
+  what.
 
 ## Rules that must always hold
 1. My converted angles describe the rotation that I gave, within the tolerance, even at gimbal lock.
@@ -30,6 +43,7 @@
 - If two angles a whole turn apart are equally near, the greater is chosen.
 - If the triples on the two sides of gimbal lock are equally near, the one chosen has its second angle
   in the standard range, apart from whole turns.
+- Those two rules are about the angles as computed. Rounding can tip a tie either way.
 - At gimbal lock, the second angle is given as exactly the locking angle, plus any whole turns.
 - A track whose angles wind beyond `max_previous_angle` fails at the next sample.
 - A twist range may cross a half turn, as 150° to 210° does. One that spans a whole turn is never hit.
