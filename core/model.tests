@@ -1,7 +1,6 @@
 // What the tests compare the package with: rotations as plain matrices, from the textbook. The
 // matrices use none of the package's arithmetic.
 
-import arrays
 import math { pi }
 import random
 import vectors { vec3 }
@@ -136,9 +135,8 @@ pub fn random_whole_degrees(edit rng: random.Rng) -> F64 { F64(rng.below(360) - 
 pub fn read_back(edit rng: random.Rng, rotation: Rotation) -> List<Rotation> {
   var copies = List<Rotation>()
   for precision in Precision.all {
-    [w, x, y, z] =
-      arrays.map([rotation.w, rotation.x, rotation.y, rotation.z], n => precision.keep(n))
-    copies.push(Rotation.from_quaternion(w, x, y, z))
+    vector = vec3(rotation.x, rotation.y, rotation.z).map(part => precision.keep(part))
+    copies.push(Rotation.from_quaternion(precision.keep(rotation.w), vector.x, vector.y, vector.z))
     for convention in all_conventions() {
       near = Angles {
         first: random_quarter_turns(edit rng),
