@@ -10,6 +10,10 @@ fn pose_in_degrees(swing: F64, twist: F64) -> Rotation {
   posed(z_axis, x_axis, swing.to_radians(), twist.to_radians())
 }
 
+fn shoulder() -> Limits {
+  Limits.new(x_axis, 60.0.to_radians(), (-20.0).to_radians(), 45.0.to_radians())
+}
+
 // The ends of each range, and a twist range of no width, come up often.
 fn random_limits(edit rng: random.Rng) -> Limits {
   cones = [0.0, 1e-9, pi - 9e-7, pi - 1e-7, pi, uniform(edit rng, 0.0, pi), rng.float()]
@@ -49,6 +53,25 @@ test "each limit is hit just beyond the slack, and not just within it" {
   pose = posed(z_axis, x_axis, swing, twist)
   expect limits.contains(pose) == (over < 1e-8)
   expect limits.clamp(pose).hits == if over < 1e-8 { Hits {} } else { hits }
+}
+
+test "a shoulder at its limits has no hits once it's been saved to six places" {
+  (w, x, y, z) = each((0.866025, 0.0, 0.0, 0.5), (0.800103, 0.331414, 0.191342, 0.46194))
+  saved = Rotation.from_quaternion(w, x, y, z)
+  expect shoulder().clamp(saved) == Clamped { rotation: saved, hits: Hits {} }
+  expect shoulder().contains(saved)
+}
+
+test "a shoulder that's 9e-6 over is untouched, and one that's 1.1e-5 over goes to the limit" {
+  (axis, degrees, hits) =
+    each((z_axis, 60.0, Hits { cone: true }), (-x_axis, 20.0, Hits { min_twist: true }))
+
+  limit = degrees.to_radians()
+  within = Rotation.from_axis_angle(axis, limit + 9e-6)
+  expect shoulder().clamp(within) == Clamped { rotation: within, hits: Hits {} }
+  clamped = shoulder().clamp(Rotation.from_axis_angle(axis, limit + 1.1e-5))
+  expect clamped.hits == hits
+  expect Matrix.of(clamped.rotation).gap(Matrix.turn(axis, limit)) < 1e-12
 }
 
 test "a twist range may cross a half turn" {
