@@ -1,6 +1,8 @@
 import random
+import ./euler { Angles, Convention }
 import ./model { Matrix, posed, random_axis, random_perpendicular, random_rotation, uniform }
-import ./model { random_whole_degrees, read_back, x_axis, y_axis, z_axis }
+import ./model { locked_seconds, random_angles, random_whole_degrees, read_back, read_back_unwound }
+import ./model { x_axis, y_axis, z_axis }
 
 fn limits_in_degrees(cone: F64, min_twist: F64, max_twist: F64) -> Limits {
   Limits.new(z_axis, cone.to_radians(), min_twist.to_radians(), max_twist.to_radians())
@@ -131,6 +133,49 @@ test "what was clamped is within its limits, even if its axis was all but revers
         expect tip.cross(limits.axis).length().atan2(tip.dot(limits.axis)) < limits.cone + 1.001e-8
       }
     }
+  }
+}
+
+// Saving has to be harmless up to this swing. The larger the swing, the more it upsets the twist.
+const widest_saved_swing = 150.0.to_radians()
+
+fn survives_saving(limits: Limits, rotation: Rotation) -> Bool {
+  read_back_unwound(rotation).all(saved => limits.clamp(saved).hits == Hits {})
+}
+
+test "a pose that was clamped to its limits has no hits, however it's saved" (seed: u32) {
+  var rng = random.new(seed)
+  drawn = random_limits(edit rng)
+  (cone, low, high) = (min(drawn.cone, widest_saved_swing), drawn.min_twist, drawn.max_twist)
+  limits = Limits.new(drawn.axis, cone, low, high)
+  hinge = random_perpendicular(edit rng, limits.axis)
+
+  // One angle may be a little over while it's the other that gets the hit.
+  for swing in [cone * rng.float(), cone + 9.9e-6, uniform(edit rng, cone, pi), pi] {
+    for twist in [uniform(edit rng, -pi, pi), low - 9.9e-6, high + 9.9e-6] {
+      Clamped { rotation, hits } = limits.clamp(posed(limits.axis, hinge, swing, twist))
+      if hits.any() { expect survives_saving(limits, rotation) }
+    }
+  }
+}
+
+// Angles at gimbal lock are off by up to the lock margin, even before they're rounded.
+test "nor has one that was clamped to gimbal lock" (seed: u32, convention: Convention) {
+  var rng = random.new(seed)
+  (low, high) = locked_seconds(convention.order)
+  for second in [low + 8.99e-7, high - 8.99e-7] {
+    target = convention.to_rotation(Angles { ..random_angles(edit rng, pi), second })
+
+    // The joint can only just reach that pose. Of a few axes, it has the one that swings most.
+    joints = List
+      .filled_by(20, _ => random_axis(edit rng))
+      .map(axis => (axis, SwingTwist.of(target, axis)))
+      .filter(((_, parts)) => parts.swing_angle <= widest_saved_swing)
+    (axis, parts) = joints.max_by(((_, parts)) => parts.swing_angle) else continue
+    limits = Limits.new(axis, parts.swing_angle, parts.twist_angle, parts.twist_angle)
+    clamped = limits.clamp(target.times(Rotation.from_axis_angle(axis, 0.1))).rotation
+    expect convention.to_angles(clamped).is_locked
+    expect survives_saving(limits, clamped)
   }
 }
 

@@ -135,8 +135,7 @@ pub fn random_whole_degrees(edit rng: random.Rng) -> F64 { F64(rng.below(360) - 
 pub fn read_back(edit rng: random.Rng, rotation: Rotation) -> List<Rotation> {
   var copies = List<Rotation>()
   for precision in Precision.all {
-    vector = vec3(rotation.x, rotation.y, rotation.z).map(part => precision.keep(part))
-    copies.push(Rotation.from_quaternion(precision.keep(rotation.w), vector.x, vector.y, vector.z))
+    copies.push(precision.keep_quaternion(rotation))
     for convention in all_conventions() {
       near = Angles {
         first: random_quarter_turns(edit rng),
@@ -144,14 +143,22 @@ pub fn read_back(edit rng: random.Rng, rotation: Rotation) -> List<Rotation> {
         third: random_quarter_turns(edit rng),
       }
 
-      Angles { first, second, third } = convention.to_angles_near(rotation, near).angles
-      kept = Angles {
-        first: precision.keep(first),
-        second: precision.keep(second),
-        third: precision.keep(third),
-      }
+      angles = convention.to_angles_near(rotation, near).angles
+      copies.push(convention.to_rotation(precision.keep_angles(angles)))
+    }
+  }
 
-      copies.push(convention.to_rotation(kept))
+  copies
+}
+
+// The same, but the angles were kept in the standard ranges.
+pub fn read_back_unwound(rotation: Rotation) -> List<Rotation> {
+  var copies = List<Rotation>()
+  for precision in Precision.all {
+    copies.push(precision.keep_quaternion(rotation))
+    for convention in all_conventions() {
+      angles = convention.to_angles(rotation).angles
+      copies.push(convention.to_rotation(precision.keep_angles(angles)))
     }
   }
 
@@ -165,6 +172,19 @@ fn Precision.keep(self, number: F64) -> F64 {
     :six_places => number.round_to(6)
     :single_float => F64(F32(number))
   }
+}
+
+fn Precision.keep_quaternion(self, rotation: Rotation) -> Rotation {
+  Rotation.from_quaternion(
+    @keep(rotation.w),
+    @keep(rotation.x),
+    @keep(rotation.y),
+    @keep(rotation.z),
+  )
+}
+
+fn Precision.keep_angles(self, angles: Angles) -> Angles {
+  Angles { first: @keep(angles.first), second: @keep(angles.second), third: @keep(angles.third) }
 }
 
 fn random_quarter_turns(edit rng: random.Rng) -> F64 { F64(rng.below(9) - 4) * pi / 2.0 }
