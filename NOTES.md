@@ -12,10 +12,6 @@
   be missed in two rare cases: the recorded angles are wound by more than four turns, or they're at
   lock in their own convention too, as when xyz (135°, 90°, 135°) in radians is converted to yzx.
   Covering those would take a `lock_margin` of 1.2e-6, and so a tolerance of about 2e-6.
-- **Should limits allow for rounded data, as gimbal lock does?** They allow 1e-8 radians. So about two
-  in three clamped poses get a hit again after being stored in 32-bit floats, and a hinge (a cone of 0)
-  about a slanted axis gets one for about four such poses in ten. A 32-bit π is refused as a cone. A
-  slack of a few 1e-6 would stop those hits, and would let poses that far over pass untouched.
 - **Should angles that are equally near, but for rounding, count as a tie?** They don't. So a yaw of
   180° comes back as -180° at some pitches and rolls. A small allowance would make it always 180°.
 - **Should a clamped quaternion keep the sign of the one given?** It doesn't always, so a sequence of
@@ -35,9 +31,12 @@
 2. My angles don't jump when they needn't: I get the equivalent triple nearest the previous sample.
 3. At gimbal lock I'm told so, and my first angle keeps its previous value.
 4. My converted track has exactly one sample for each one that I gave, in the same order.
-5. An orientation within my limits comes back untouched.
+5. An orientation within my limits, or up to 1e-5 radians over them, comes back untouched.
 6. A clamped orientation is within my limits, and I'm told exactly which limits it hit.
 7. A bad number is refused. It never crashes my program or comes back as a wrong answer.
+8. A pose that was clamped after a hit, and whose swing is at most 150°, is still within my limits
+   after one save in 32-bit floats or to six decimal places, as a quaternion or as radians in the
+   standard ranges of any convention.
 
 ## Other rules that a user would notice
 - If two angles a whole turn apart are equally near, the greater is chosen.

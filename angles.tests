@@ -11,7 +11,7 @@ fn largest_change(a: Angles, b: Angles) -> F64 {
 
 test "the stated limits are those in the README" {
   expect tolerance == 1e-6 and lock_margin == 9e-7 and max_previous_angle == 1e8
-  expect limit_slack == 1e-8
+  expect limit_slack == 1e-5
 }
 
 test "every convention converts to every other" {

@@ -7,9 +7,10 @@ import ./rotation { Rotation, Vector, about, has_direction, is_unit_quaternion, 
 import ./swing_twist { SwingTwist }
 
 // An angle that's over a limit by no more than this many radians counts as within it. Otherwise
-// rounding would put a pose that's exactly at its limit outside, as it would one that was just
-// clamped. The rounding is worst for the twist of an axis that's nearly reversed, at about 3e-9.
-pub const limit_slack = 1e-8
+// a pose that's at its limit would be outside once it had been kept in F32s or to six places. That
+// turns it by up to 2e-6, and moves its twist by up to 2e-6 / cos(swing / 2), which is 7.8e-6 at a
+// swing of 150 degrees.
+pub const limit_slack = 1e-5
 
 // What a joint may do, measured from its rest pose, which is the identity.
 pub type Limits {
@@ -68,7 +69,7 @@ pub fn Limits.contains(self, rotation: Rotation) -> Bool {
 
 // Returns an orientation that's within the limits as it is. Otherwise the axis is swung straight
 // back to the cone's edge, and the twist goes to whichever end of its range is nearer around the
-// circle. Clamping one leaves the other as it was.
+// circle. Clamping one leaves the other as it was, unless that's over by less than the slack.
 pub fn Limits.clamp(self, rotation: Rotation) -> Clamped {
   claim if @contains(rotation) {
     identical(result.rotation, rotation) and result.hits == Hits {}
@@ -80,9 +81,9 @@ pub fn Limits.clamp(self, rotation: Rotation) -> Clamped {
   // Whatever is outside is reported, and the hits are the limits that it's beyond.
   spec measured = @measure(rotation)
   claim result.hits.any() == not @contains(rotation)
-  claim result.hits.cone == not (measured.swing_angle <= @cone + 1e-8)
-  claim result.hits.min_twist == (measured.twist_angle < @min_twist - 1e-8)
-  claim result.hits.max_twist == not (measured.twist_angle <= @max_twist + 1e-8)
+  claim result.hits.cone == not (measured.swing_angle <= @cone + 1e-5)
+  claim result.hits.min_twist == (measured.twist_angle < @min_twist - 1e-5)
+  claim result.hits.max_twist == not (measured.twist_angle <= @max_twist + 1e-5)
   claim not (result.hits.min_twist and result.hits.max_twist)
 
   // No angle should be NaN, but that rests on trigonometry. With `not`, one would count as a hit.
@@ -95,7 +96,7 @@ pub fn Limits.clamp(self, rotation: Rotation) -> Clamped {
 
   if not hits.any() { return Clamped { rotation, hits } }
 
-  // An angle that's only within the slack is clamped too, so that rounding can't take it outside.
+  // An angle that's only within the slack is clamped too, so that saving can't take it outside.
   swing = if parts.swing_angle > @cone { about(parts.hinge(@axis), @cone) } else { parts.swing }
   twist = about(@axis, parts.twist_angle.clamp(@min_twist, @max_twist))
   Clamped { rotation: swing.times(twist), hits }

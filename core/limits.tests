@@ -35,7 +35,10 @@ test "each limit is clamped and reported apart from the others" {
     ((30.0, -50.0), (30.0, -10.0), Hits { min_twist: true }),
     ((-170.0, 90.0), (-45.0, 20.0), Hits { cone: true, max_twist: true }),
     ((30.0, -178.0), (30.0, 20.0), Hits { max_twist: true }),
-    ((45.00001, 20.00001), (45.0, 20.0), Hits { cone: true, max_twist: true }),
+    ((45.001, 20.001), (45.0, 20.0), Hits { cone: true, max_twist: true }),
+    ((45.00001, 20.00001), (45.00001, 20.00001), Hits {}),
+    ((45.0005, 50.0), (45.0, 20.0), Hits { max_twist: true }),
+    ((70.0, -10.0005), (45.0, -10.0), Hits { cone: true }),
   )
 
   clamped = limits_in_degrees(45.0, -10.0, 20.0).clamp(pose_in_degrees(given.0, given.1))
@@ -45,7 +48,7 @@ test "each limit is clamped and reported apart from the others" {
 
 test "each limit is hit just beyond the slack, and not just within it" {
   limits = Limits.new(z_axis, 1.0, -0.3, 0.8)
-  over = each(0.99e-8, 1.01e-8)
+  over = each(0.99999e-5, 1.00001e-5)
   (swing, twist, hits) = each(
     (1.0 + over, 0.0, Hits { cone: true }),
     (0.5, -0.3 - over, Hits { min_twist: true }),
@@ -53,8 +56,8 @@ test "each limit is hit just beyond the slack, and not just within it" {
   )
 
   pose = posed(z_axis, x_axis, swing, twist)
-  expect limits.contains(pose) == (over < 1e-8)
-  expect limits.clamp(pose).hits == if over < 1e-8 { Hits {} } else { hits }
+  expect limits.contains(pose) == (over < 1e-5)
+  expect limits.clamp(pose).hits == if over < 1e-5 { Hits {} } else { hits }
 }
 
 test "a shoulder at its limits has no hits once it's been saved to six places" {
@@ -92,16 +95,21 @@ test "clamping a pose is clamping the two angles that it was made from" (seed: u
     (swing, twist) = (uniform(edit rng, 0.0, 3.14), uniform(edit rng, -pi, pi))
     is_twist_allowed = [-tau, 0.0, tau].any(turn => low <= twist + turn <= high)
     nearer_end = if arc(twist, low) < arc(twist, high) { low } else { high }
-    expected = Matrix.turn(hinge, min(swing, limits.cone))
-      .times(Matrix.turn(limits.axis, if is_twist_allowed { twist } else { nearer_end }))
-
+    hits_cone = swing > limits.cone + 1e-5
+    hits_twist = not is_twist_allowed and arc(twist, nearer_end) > 1e-5
     pose = posed(limits.axis, hinge, swing, twist)
+    expected = if hits_cone or hits_twist {
+      Matrix.turn(hinge, min(swing, limits.cone))
+        .times(Matrix.turn(limits.axis, if is_twist_allowed { twist } else { nearer_end }))
+    } else {
+      Matrix.of(pose)
+    }
+
     Clamped { rotation, hits } = limits.clamp(pose)
     expect Matrix.of(rotation).gap(expected) < 1e-11
-    expect limits.contains(pose) == (swing <= limits.cone and is_twist_allowed)
-    expect hits.cone == (swing > limits.cone)
-    expect [hits.min_twist, hits.max_twist].count(hit => hit)
-      == if is_twist_allowed { 0 } else { 1 }
+    expect limits.contains(pose) == not (hits_cone or hits_twist)
+    expect hits.cone == hits_cone
+    expect [hits.min_twist, hits.max_twist].count(hit => hit) == if hits_twist { 1 } else { 0 }
     expect (not hits.min_twist or nearer_end == low) and (not hits.max_twist or nearer_end == high)
   }
 }
@@ -120,17 +128,26 @@ test "a pose that's within its limits, or exactly at them, comes back untouched"
   }
 }
 
+// Whether a pose is within its limits but for the rounding of F64s, which leaves the slack unspent.
+fn is_strictly_within(limits: Limits, rotation: Rotation) -> Bool {
+  parts = limits.measure(rotation)
+  parts.swing_angle <= limits.cone + 1e-8
+    and limits.min_twist - 1e-8 <= parts.twist_angle <= limits.max_twist + 1e-8
+}
+
 test "what was clamped is within its limits, even if its axis was all but reversed" (seed: u32) {
   var rng = random.new(seed)
   for _ in 0..20 {
     limits = random_limits(edit rng)
     hinge = random_perpendicular(edit rng, limits.axis)
-    for swing in [0.0, limits.cone + 1e-8, pi * rng.float(), pi - 9.01e-7, pi - 9e-7, pi] {
-      for twist in [uniform(edit rng, -pi, pi), limits.min_twist - 1e-8, limits.max_twist + 1e-8] {
-        clamped = limits.clamp(posed(limits.axis, hinge, swing, twist)).rotation
-        expect limits.contains(clamped)
-        tip = Matrix.of(clamped).apply(limits.axis)
-        expect tip.cross(limits.axis).length().atan2(tip.dot(limits.axis)) < limits.cone + 1.001e-8
+    for swing in [0.0, limits.cone + 1e-5, pi * rng.float(), pi - 9.01e-7, pi - 9e-7, pi] {
+      for twist in [uniform(edit rng, -pi, pi), limits.min_twist - 1e-5, limits.max_twist + 1e-5] {
+        Clamped { rotation, hits } = limits.clamp(posed(limits.axis, hinge, swing, twist))
+        expect limits.contains(rotation)
+        expect not hits.any() or is_strictly_within(limits, rotation)
+        tip = Matrix.of(rotation).apply(limits.axis)
+        expect tip.cross(limits.axis).length().atan2(tip.dot(limits.axis))
+          < limits.cone + 1e-11 + if hits.any() { 0.0 } else { 1e-5 }
       }
     }
   }
@@ -212,7 +229,7 @@ fn is_twist_beyond(twist: F64?, low: F64, high: F64) -> Bool {
 test "a twist range of a whole turn is never hit, even where its ends meet" {
   low = each(-tau, -pi, -1.0, 0.0)
   limits = Limits.new(z_axis, 1.0, low, low + tau)
-  twist = low + each(0.0, tau) + each(0.0, 1e-15, -1e-15, 1e-7, -1e-7, pi)
+  twist = low + each(0.0, tau) + each(0.0, 1e-15, -1e-15, 1e-7, -1e-7, 1e-4, -1e-4, pi)
   expect limits.clamp(posed(z_axis, x_axis, 0.5, twist)).hits == Hits {}
 }
 
@@ -227,7 +244,8 @@ test "any quaternion is clamped to within any limits" (
   for _ in 0..20 {
     ranges = random_limits(edit rng)
     limits = Limits.new(axis, ranges.cone, ranges.min_twist, ranges.max_twist) catch _ { return }
-    clamped = limits.clamp(pose).rotation
+    Clamped { rotation: clamped, hits } = limits.clamp(pose)
+    expect not hits.any() or is_strictly_within(limits, clamped)
 
     // A caller who stores the four numbers, and clamps them again, gets them back.
     stored = Rotation.from_quaternion(clamped.w, clamped.x, clamped.y, clamped.z)
