@@ -253,6 +253,24 @@ test "any quaternion is clamped to within any limits" (
   }
 }
 
+test "a clamped shoulder keeps its sign, as does a joint whose twist crosses a half turn" {
+  backward = Limits.new(x_axis, 60.0.to_radians(), 150.0.to_radians(), 210.0.to_radians())
+  (cone, max_twist) = (Hits { cone: true }, Hits { max_twist: true })
+  (limits, given, expected, hits) = each(
+    (shoulder(), [-0.861629, 0.0, 0.0, -0.507538], [-0.866025, 0.0, 0.0, -0.5], cone),
+    (shoulder(), [-0.920505, -0.390731, 0.0, 0.0], [-0.92388, -0.382683, 0.0, 0.0], max_twist),
+    (backward, [-0.34202, 0.939693, 0.0, 0.0], [-0.258819, 0.965926, 0.0, 0.0], max_twist),
+  )
+
+  sign = each(1.0, -1.0)
+  [w, x, y, z] = given
+  clamped = limits.clamp(Rotation.from_quaternion(sign * w, sign * x, sign * y, sign * z))
+  expect clamped.hits == hits
+  expect parts_of(clamped.rotation).map(part => sign * part.round_to(6)) == expected
+}
+
+fn parts_of(rotation: Rotation) -> [F64; 4] { [rotation.w, rotation.x, rotation.y, rotation.z] }
+
 test "a quaternion and its negative are clamped alike" (seed: u32) {
   var rng = random.new(seed)
   (limits, pose) = (random_limits(edit rng), random_rotation(edit rng))
