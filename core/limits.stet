@@ -78,6 +78,9 @@ pub fn Limits.clamp(self, rotation: Rotation) -> Clamped {
   // Nothing is changed without a report.
   claim result.hits != Hits {} or identical(result.rotation, rotation)
 
+  // Blending from the given quaternion to the answer never goes the long way round.
+  claim not are_opposed(result.rotation, rotation)
+
   // Whatever is outside is reported, and the hits are the limits that it's beyond.
   spec measured = @measure(rotation)
   claim result.hits.any() == not @contains(rotation)
@@ -100,6 +103,11 @@ pub fn Limits.clamp(self, rotation: Rotation) -> Clamped {
   swing = if parts.swing_angle > @cone { about(parts.hinge(@axis), @cone) } else { parts.swing }
   twist = about(@axis, parts.twist_angle.clamp(@min_twist, @max_twist))
   Clamped { rotation: swing.times(twist), hits }
+}
+
+// Whether two quaternions have a negative dot product.
+spec fn are_opposed(a: Rotation, b: Rotation) -> Bool {
+  a.w * b.w + a.x * b.x + a.y * b.y + a.z * b.z < 0.0
 }
 
 // A caller's unit quaternion that's within the limits comes back as the same four numbers.

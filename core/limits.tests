@@ -269,6 +269,23 @@ test "a clamped shoulder keeps its sign, as does a joint whose twist crosses a h
   expect parts_of(clamped.rotation).map(part => sign * part.round_to(6)) == expected
 }
 
+// The claim on `clamp` starts from a Rotation. This starts from the caller's own four numbers.
+test "a quaternion of any length is never clamped to the opposite side" (
+  quaternion: [F64; 4],
+  seed: u32,
+) {
+  var rng = random.new(seed)
+  [w, x, y, z] = quaternion
+  pose = Rotation.from_quaternion(w, x, y, z) catch _ { return }
+  largest = quaternion.map(part => part.abs()).max() else panic("a quaternion has parts")
+  for _ in 0..20 {
+    clamped = parts_of(random_limits(edit rng).clamp(pose).rotation)
+
+    // At a half turn the product is 0, and scaling the quaternion can round it either way.
+    expect [0, 1, 2, 3].sum(i => clamped[i] * (quaternion[i] / largest)) > -1e-15
+  }
+}
+
 fn parts_of(rotation: Rotation) -> [F64; 4] { [rotation.w, rotation.x, rotation.y, rotation.z] }
 
 test "a quaternion and its negative are clamped alike" (seed: u32) {
