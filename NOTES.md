@@ -14,8 +14,6 @@
   Covering those would take a `lock_margin` of 1.2e-6, and so a tolerance of about 2e-6.
 - **Should angles that are equally near, but for rounding, count as a tie?** They don't. So a yaw of
   180° comes back as -180° at some pitches and rolls. A small allowance would make it always 180°.
-- **Should a clamped quaternion keep the sign of the one given?** It doesn't always, so a sequence of
-  quaternions can change sign where it reaches a limit. The rotation is right either way.
 - **Should a track look ahead at gimbal lock?** It doesn't, since the first angle has to keep its
   previous value. So zxz (0°, 0°, 0°), (120°, 0°, 0°), (120°, 1°, 0°) comes back as (0°, 0°, 0°),
   (0°, 0°, 120°), (-60°, -1°, 180°). A track that starts at lock can jump in the same way.
@@ -37,6 +35,7 @@
 8. A pose that was clamped after a hit, and whose swing is at most 150°, is still within my limits
    after one save in 32-bit floats or to six decimal places, as a quaternion or as radians in the
    standard ranges of any convention.
+9. Clamping never gives me a quaternion whose dot product with mine is negative.
 
 ## Other rules that a user would notice
 - If two angles a whole turn apart are equally near, the greater is chosen.

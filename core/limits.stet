@@ -70,6 +70,7 @@ pub fn Limits.contains(self, rotation: Rotation) -> Bool {
 // Returns an orientation that's within the limits as it is. Otherwise the axis is swung straight
 // back to the cone's edge, and the twist goes to whichever end of its range is nearer around the
 // circle. Clamping one leaves the other as it was, unless that's over by less than the slack.
+// The quaternion keeps its sign: its dot product with the given one is never negative.
 pub fn Limits.clamp(self, rotation: Rotation) -> Clamped {
   claim if @contains(rotation) {
     identical(result.rotation, rotation) and result.hits == Hits {}
@@ -79,7 +80,8 @@ pub fn Limits.clamp(self, rotation: Rotation) -> Clamped {
   claim result.hits != Hits {} or identical(result.rotation, rotation)
 
   // Blending from the given quaternion to the answer never goes the long way round.
-  claim not are_opposed(result.rotation, rotation)
+  claim not result.rotation.has_wrong_sign_for(rotation)
+  tested claim not result.rotation.is_opposed_to(rotation)
 
   // Whatever is outside is reported, and the hits are the limits that it's beyond.
   spec measured = @measure(rotation)
@@ -102,12 +104,7 @@ pub fn Limits.clamp(self, rotation: Rotation) -> Clamped {
   // An angle that's only within the slack is clamped too, so that saving can't take it outside.
   swing = if parts.swing_angle > @cone { about(parts.hinge(@axis), @cone) } else { parts.swing }
   twist = about(@axis, parts.twist_angle.clamp(@min_twist, @max_twist))
-  Clamped { rotation: swing.times(twist), hits }
-}
-
-// Whether two quaternions have a negative dot product.
-spec fn are_opposed(a: Rotation, b: Rotation) -> Bool {
-  a.w * b.w + a.x * b.x + a.y * b.y + a.z * b.z < 0.0
+  Clamped { rotation: swing.times(twist).with_sign_of(rotation), hits }
 }
 
 // A caller's unit quaternion that's within the limits comes back as the same four numbers.

@@ -294,6 +294,7 @@ test "a quaternion and its negative are clamped alike" (seed: u32) {
   negative = Rotation.from_quaternion(-pose.w, -pose.x, -pose.y, -pose.z)
   (a, b) = (limits.clamp(pose), limits.clamp(negative))
   expect a.hits == b.hits and a.rotation.angle_to(b.rotation) < 1e-12
+  for i, part in parts_of(a.rotation) { expect part.is_near(-parts_of(b.rotation)[i], 1e-12) }
 }
 
 test "a reversed axis hits only the cone, and gets the least twist that's allowed" {

@@ -119,6 +119,25 @@ pub fn Rotation.angle_to(self, other: Rotation) -> F64 {
   2.0 * difference.vector_part().length().atan2(difference.w.abs())
 }
 
+// Returns the same rotation, as whichever of its two quaternions is nearer to `other`'s.
+internal fn Rotation.with_sign_of(self, other: Rotation) -> Rotation {
+  claim not result.has_wrong_sign_for(other)
+
+  dot = @w * other.w + @x * other.x + @y * other.y + @z * other.z
+  if dot < 0.0 { Rotation { w: -@w, x: -@x, y: -@y, z: -@z } } else { self }
+}
+
+// Whether two quaternions have a negative dot product.
+internal spec fn Rotation.is_opposed_to(self, other: Rotation) -> Bool {
+  @w * other.w + @x * other.x + @y * other.y + @z * other.z < 0.0
+}
+
+// Whether a quaternion is opposed to another, when its negative isn't. The second half follows from
+// the first, but the prover doesn't know that a sum rounds alike on both sides of 0.
+internal spec fn Rotation.has_wrong_sign_for(self, other: Rotation) -> Bool {
+  @is_opposed_to(other) and not Rotation { w: -@w, x: -@x, y: -@y, z: -@z }.is_opposed_to(other)
+}
+
 // Returns the rotation by a finite angle about an axis whose length is 1.
 internal fn about(axis: Vector, angle: F64) -> Rotation {
   half = angle / 2.0
