@@ -325,6 +325,17 @@ test "an axis that's all but reversed is swung back the shorter way" {
   expect clamped.rotation.angle_to(pose_in_degrees(45.0, 0.0)) < 1e-14
 }
 
+test "a rounded pi is accepted as a limit, and reads back as pi" {
+  cone = each(3.141593, 3.1415927410125732)
+  limits = Limits.new(x_axis, cone, -6.2831854820251465, 6.2831854820251465)
+  expect limits.cone == pi and limits.min_twist == -tau and limits.max_twist == tau
+}
+
+test "a limit that's farther out than rounding would put it is refused" {
+  expect Limits.new(x_axis, each(3.1417, -1e-9), 0.0, 0.0) fails :bad_cone
+  expect Limits.new(x_axis, 1.0, 0.0, 6.2833) fails :bad_twist_range
+}
+
 test "limits that make no sense are refused" {
   expect Limits.new(y_axis, each(-0.1, 45.0, F64.nan()), 0.0, 0.0) fails :bad_cone
   (low, high) = each((0.2, 0.1), (-30.0, 0.0), (0.0, 30.0), (F64.nan(), 0.0), (0.0, F64.nan()))
