@@ -36,8 +36,8 @@ pub data Clamped { rotation: Rotation, hits: Hits }
 // axis may swing in any direction, from 0 to pi. The twist limits are from -2 pi to 2 pi, so their
 // range may cross a half turn. One that spans a whole turn leaves the twist free.
 pub fn Limits.new(axis: Vector, cone: F64, min_twist: F64, max_twist: F64) -> Limits fails Problem {
-  spec is_cone_good = 0.0 <= cone <= pi
-  spec is_range_good = -tau <= min_twist <= max_twist <= tau
+  spec is_cone_good = 0.0 <= cone <= pi + 1e-5
+  spec is_range_good = -tau - 1e-5 <= min_twist <= max_twist <= tau + 1e-5
 
   claim succeeds == (has_direction(axis) and is_cone_good and is_range_good)
   claim if fails problem {
@@ -51,13 +51,20 @@ pub fn Limits.new(axis: Vector, cone: F64, min_twist: F64, max_twist: F64) -> Li
   }
 
   claim if succeeds {
-    result.cone == cone and result.min_twist == min_twist and result.max_twist == max_twist
+    is_taken_as(cone, result.cone, bound: pi)
+      and is_taken_as(min_twist, result.min_twist, bound: tau)
+      and is_taken_as(max_twist, result.max_twist, bound: tau)
   }
 
   // Larger limits would add nothing. They're most likely degrees, and would never be hit.
   if not (0.0 <= cone <= pi) { fail :bad_cone }
   if not (-tau <= min_twist <= max_twist <= tau) { fail :bad_twist_range }
   Limits { axis: unit_vector(axis), cone, min_twist, max_twist }
+}
+
+// Whether a limit is kept as it was given, or as the bound if it was beyond that on either side.
+spec fn is_taken_as(given: F64, kept: F64, bound: F64) -> Bool {
+  kept == if given > bound { bound } else if given < -bound { -bound } else { given }
 }
 
 // Whether an orientation is within the limits, give or take `limit_slack`.

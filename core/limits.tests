@@ -2,7 +2,7 @@ import random
 import ./euler { Angles, Convention }
 import ./model { Matrix, posed, random_axis, random_perpendicular, random_rotation, uniform }
 import ./model { locked_seconds, random_angles, random_whole_degrees, read_back, read_back_unwound }
-import ./model { x_axis, y_axis, z_axis }
+import ./model { Precision, x_axis, y_axis, z_axis }
 
 fn limits_in_degrees(cone: F64, min_twist: F64, max_twist: F64) -> Limits {
   Limits.new(z_axis, cone.to_radians(), min_twist.to_radians(), max_twist.to_radians())
@@ -329,6 +329,18 @@ test "a rounded pi is accepted as a limit, and reads back as pi" {
   cone = each(3.141593, 3.1415927410125732)
   limits = Limits.new(x_axis, cone, -6.2831854820251465, 6.2831854820251465)
   expect limits.cone == pi and limits.min_twist == -tau and limits.max_twist == tau
+}
+
+test "any limits can be saved and read back" (seed: u32, precision: Precision) {
+  var rng = random.new(seed)
+  for _ in 0..20 {
+    limits = random_limits(edit rng)
+    (low, high) = (precision.keep(limits.min_twist), precision.keep(limits.max_twist))
+    loaded = Limits.new(limits.axis, precision.keep(limits.cone), low, high)
+    expect loaded.cone.is_near(limits.cone, 1e-6)
+    expect loaded.min_twist.is_near(limits.min_twist, 1e-6)
+    expect loaded.max_twist.is_near(limits.max_twist, 1e-6)
+  }
 }
 
 test "a limit that's farther out than rounding would put it is refused" {

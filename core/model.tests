@@ -165,9 +165,9 @@ pub fn read_back_unwound(rotation: Rotation) -> List<Rotation> {
   copies
 }
 
-type Precision = six_places | single_float
+pub type Precision = six_places | single_float
 
-fn Precision.keep(self, number: F64) -> F64 {
+pub fn Precision.keep(self, number: F64) -> F64 {
   match self {
     :six_places => number.round_to(6)
     :single_float => F64(F32(number))
