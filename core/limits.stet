@@ -34,7 +34,8 @@ pub data Clamped { rotation: Rotation, hits: Hits }
 
 // `axis` is what the joint twists about, and may have any length but zero. `cone` is how far that
 // axis may swing in any direction, from 0 to pi. The twist limits are from -2 pi to 2 pi, so their
-// range may cross a half turn. One that spans a whole turn leaves the twist free.
+// range may cross a half turn. One that spans a whole turn leaves the twist free. A limit
+// that's up to `limit_slack` beyond pi or 2 pi, as a rounded one may be, is taken as exactly that.
 pub fn Limits.new(axis: Vector, cone: F64, min_twist: F64, max_twist: F64) -> Limits fails Problem {
   spec is_cone_good = 0.0 <= cone <= pi + 1e-5
   spec is_range_good = -tau - 1e-5 <= min_twist <= max_twist <= tau + 1e-5
@@ -57,9 +58,17 @@ pub fn Limits.new(axis: Vector, cone: F64, min_twist: F64, max_twist: F64) -> Li
   }
 
   // Larger limits would add nothing. They're most likely degrees, and would never be hit.
-  if not (0.0 <= cone <= pi) { fail :bad_cone }
-  if not (-tau <= min_twist <= max_twist <= tau) { fail :bad_twist_range }
-  Limits { axis: unit_vector(axis), cone, min_twist, max_twist }
+  if not (0.0 <= cone <= pi + limit_slack) { fail :bad_cone }
+  if not (-tau - limit_slack <= min_twist <= max_twist <= tau + limit_slack) {
+    fail :bad_twist_range
+  }
+
+  Limits {
+    axis: unit_vector(axis),
+    cone: min(cone, pi),
+    min_twist: min_twist.clamp(-tau, tau),
+    max_twist: max_twist.clamp(-tau, tau),
+  }
 }
 
 // Whether a limit is kept as it was given, or as the bound if it was beyond that on either side.

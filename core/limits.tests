@@ -344,8 +344,16 @@ test "any limits can be saved and read back" (seed: u32, precision: Precision) {
 }
 
 test "a limit that's farther out than rounding would put it is refused" {
-  expect Limits.new(x_axis, each(3.1417, -1e-9), 0.0, 0.0) fails :bad_cone
-  expect Limits.new(x_axis, 1.0, 0.0, 6.2833) fails :bad_twist_range
+  expect Limits.new(x_axis, each(3.1417, pi + 1.001e-5, -1e-9), 0.0, 0.0) fails :bad_cone
+  (low, high) = each((0.0, 6.2833), (0.0, tau + 1.001e-5), (-tau - 1.001e-5, 0.0))
+  expect Limits.new(x_axis, 1.0, low, high) fails :bad_twist_range
+}
+
+test "both twist limits may be just beyond the same end, but have to be in order as given" {
+  (low, high, end) = each((tau + 5e-6, tau + 1e-5, tau), (-tau - 1e-5, -tau - 5e-6, -tau))
+  limits = Limits.new(x_axis, pi + 1e-5, low, high)
+  expect limits.cone == pi and limits.min_twist == end and limits.max_twist == end
+  expect Limits.new(x_axis, 1.0, high, low) fails :bad_twist_range
 }
 
 test "limits that make no sense are refused" {
