@@ -37,6 +37,7 @@ pub const lock_margin = euler.lock_margin
 pub const max_previous_angle = euler.max_previous_angle
 
 // A swing or a twist that's over its limit by no more than this many radians counts as within it.
+// `Limits.new` allows as much for a limit that's a rounded pi or 2 pi.
 pub const limit_slack = limits.limit_slack
 
 // Converts angles from one convention to another. The result is the one nearest `previous`, which

@@ -34,8 +34,9 @@ pub data Clamped { rotation: Rotation, hits: Hits }
 
 // `axis` is what the joint twists about, and may have any length but zero. `cone` is how far that
 // axis may swing in any direction, from 0 to pi. The twist limits are from -2 pi to 2 pi, so their
-// range may cross a half turn. One that spans a whole turn leaves the twist free. A limit
-// that's up to `limit_slack` beyond pi or 2 pi, as a rounded one may be, is taken as exactly that.
+// range may cross a half turn. One that spans a whole turn leaves the twist free. A rounded
+// limit that's up to `limit_slack` above pi for a cone, or beyond 2 pi either way for a twist, is
+// taken as that bound.
 pub fn Limits.new(axis: Vector, cone: F64, min_twist: F64, max_twist: F64) -> Limits fails Problem {
   spec is_cone_good = 0.0 <= cone <= pi + 1e-5
   spec is_range_good = -tau - 1e-5 <= min_twist <= max_twist <= tau + 1e-5
