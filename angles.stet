@@ -7,6 +7,7 @@ pub module
 must not panic
 
 import ./core/euler
+import ./core/joint
 import ./core/limits
 import ./core/problem
 import ./core/rotation
@@ -24,6 +25,7 @@ pub type Sample = euler.Sample
 
 pub type SwingTwist = swing_twist.SwingTwist
 pub type Limits = limits.Limits
+pub type Joint = joint.Joint
 pub type Hits = limits.Hits
 pub type Clamped = limits.Clamped
 

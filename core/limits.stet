@@ -1,10 +1,9 @@
 // Keeps a joint's swing within a cone, and its twist within a range.
 
 import math { pi, tau }
-import ./euler { wind_near }
+import ./joint { Joint }
 import ./problem { Problem }
-import ./rotation { Rotation, Vector, about, has_direction, is_unit_quaternion, unit_vector }
-import ./swing_twist { SwingTwist }
+import ./rotation { Rotation, Vector, has_direction, is_unit_quaternion, unit_vector }
 
 // An angle that's over a limit by no more than this many radians counts as within it. Otherwise
 // a pose that's at its limit would be outside once it had been kept in F32s or to six places. That
@@ -12,7 +11,8 @@ import ./swing_twist { SwingTwist }
 // swing of 150 degrees.
 pub const limit_slack = 1e-5
 
-// What a joint may do, measured from its rest pose, which is the identity.
+// What a joint with a round cone may do, if it rests at the identity. A new field would break the
+// callers whose patterns name all four of these, so anything more belongs in `Joint`.
 pub type Limits {
   pub readonly axis: Vector,  // This has a length of 1.
   pub readonly cone: F64,
@@ -78,11 +78,7 @@ spec fn is_taken_as(given: F64, kept: F64, bound: F64) -> Bool {
 }
 
 // Whether an orientation is within the limits, give or take `limit_slack`.
-pub fn Limits.contains(self, rotation: Rotation) -> Bool {
-  parts = @measure(rotation)
-  parts.swing_angle <= @cone + limit_slack
-    and @min_twist - limit_slack <= parts.twist_angle <= @max_twist + limit_slack
-}
+pub fn Limits.contains(self, rotation: Rotation) -> Bool { Joint.round(self).contains(rotation) }
 
 // Returns an orientation that's within the limits as it is. Otherwise the axis is swung straight
 // back to the cone's edge, and the twist goes to whichever end of its range is nearer around the
@@ -101,27 +97,14 @@ pub fn Limits.clamp(self, rotation: Rotation) -> Clamped {
   tested claim not result.rotation.is_opposed_to(rotation)
 
   // Whatever is outside is reported, and the hits are the limits that it's beyond.
-  spec measured = @measure(rotation)
+  spec measured = Joint.round(self).measure(rotation)
   claim result.hits.any() == not @contains(rotation)
   claim result.hits.cone == not (measured.swing_angle <= @cone + 1e-5)
   claim result.hits.min_twist == (measured.twist_angle < @min_twist - 1e-5)
   claim result.hits.max_twist == not (measured.twist_angle <= @max_twist + 1e-5)
   claim not (result.hits.min_twist and result.hits.max_twist)
 
-  // No angle should be NaN, but that rests on trigonometry. With `not`, one would count as a hit.
-  parts = @measure(rotation)
-  hits = Hits {
-    cone: not (parts.swing_angle <= @cone + limit_slack),
-    min_twist: parts.twist_angle < @min_twist - limit_slack,
-    max_twist: not (parts.twist_angle <= @max_twist + limit_slack),
-  }
-
-  if not hits.any() { return Clamped { rotation, hits } }
-
-  // An angle that's only within the slack is clamped too, so that saving can't take it outside.
-  swing = if parts.swing_angle > @cone { about(parts.hinge(@axis), @cone) } else { parts.swing }
-  twist = about(@axis, parts.twist_angle.clamp(@min_twist, @max_twist))
-  Clamped { rotation: swing.times(twist).with_sign_of(rotation), hits }
+  Joint.round(self).clamp(rotation)
 }
 
 // A caller's unit quaternion that's within the limits comes back as the same four numbers.
@@ -131,13 +114,4 @@ pub proof fn quaternion_is_untouched(limits: Limits, w: F64, x: F64, y: F64, z: 
   spec given = Rotation.from_quaternion(w, x, y, z)
   spec back = limits.clamp(given).rotation
   claim if limits.contains(given) { identical((back.w, back.x, back.y, back.z), (w, x, y, z)) }
-}
-
-// Splits a rotation, with its twist angle wound to be comparable with the limits. A reversed axis
-// could have any twist, so it gets the allowed one that's nearest to 0.
-fn Limits.measure(self, rotation: Rotation) -> SwingTwist {
-  middle = (@min_twist + @max_twist) / 2.0
-  least_twist = wind_near(0.0, middle).clamp(@min_twist, @max_twist)
-  parts = swing_twist.split(rotation, @axis, twist_if_reversed: least_twist)
-  SwingTwist { ..parts, twist_angle: wind_near(parts.twist_angle, middle) }
 }

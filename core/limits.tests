@@ -2,7 +2,8 @@ import random
 import ./euler { Angles, Convention }
 import ./model { Matrix, posed, random_axis, random_perpendicular, random_rotation, uniform }
 import ./model { locked_seconds, random_angles, random_whole_degrees, read_back, read_back_unwound }
-import ./model { Precision, x_axis, y_axis, z_axis }
+import ./model { Precision, arc, parts_of, random_limits, x_axis, y_axis, z_axis }
+import ./swing_twist { SwingTwist }
 
 fn limits_in_degrees(cone: F64, min_twist: F64, max_twist: F64) -> Limits {
   Limits.new(z_axis, cone.to_radians(), min_twist.to_radians(), max_twist.to_radians())
@@ -15,17 +16,6 @@ fn pose_in_degrees(swing: F64, twist: F64) -> Rotation {
 fn shoulder() -> Limits {
   Limits.new(x_axis, 60.0.to_radians(), (-20.0).to_radians(), 45.0.to_radians())
 }
-
-// The ends of each range, and a twist range of no width, come up often.
-fn random_limits(edit rng: random.Rng) -> Limits {
-  cones = [0.0, 1e-9, pi - 9e-7, pi - 1e-7, pi, uniform(edit rng, 0.0, pi), rng.float()]
-  low = [-tau, -pi, 0.0, uniform(edit rng, -tau, tau), -rng.float()][rng.below(5)]
-  high = [low, tau, uniform(edit rng, low, tau), min(low + rng.float(), tau)][rng.below(4)]
-  Limits.new(random_axis(edit rng), cones[rng.below(cones.size)], low, high)
-}
-
-// How far apart two angles are around the circle.
-fn arc(a: F64, b: F64) -> F64 { (a - b).sin().atan2((a - b).cos()).abs() }
 
 test "each limit is clamped and reported apart from the others" {
   (given, expected, hits) = each(
@@ -130,7 +120,7 @@ test "a pose that's within its limits, or exactly at them, comes back untouched"
 
 // Whether a pose is within its limits but for the rounding of F64s, which leaves the slack unspent.
 fn is_strictly_within(limits: Limits, rotation: Rotation) -> Bool {
-  parts = limits.measure(rotation)
+  parts = Joint.round(limits).measure(rotation)
   parts.swing_angle <= limits.cone + 1e-8
     and limits.min_twist - 1e-8 <= parts.twist_angle <= limits.max_twist + 1e-8
 }
@@ -285,8 +275,6 @@ test "a quaternion of any length is never clamped to the opposite side" (
     expect [0, 1, 2, 3].sum(i => clamped[i] * (quaternion[i] / largest)) > -1e-15
   }
 }
-
-fn parts_of(rotation: Rotation) -> [F64; 4] { [rotation.w, rotation.x, rotation.y, rotation.z] }
 
 test "a quaternion and its negative are clamped alike" (seed: u32) {
   var rng = random.new(seed)

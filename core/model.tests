@@ -1,10 +1,11 @@
 // What the tests compare the package with: rotations as plain matrices, from the textbook. The
 // matrices use none of the package's arithmetic.
 
-import math { pi }
+import math { pi, tau }
 import random
 import vectors { vec3 }
 import ./euler { Angles, Convention, Frame, Order }
+import ./limits { Limits }
 import ./rotation { Rotation, Vector }
 
 // The columns of a rotation matrix, which are where it takes the three axes.
@@ -126,6 +127,19 @@ pub fn random_perpendicular(edit rng: random.Rng, axis: Vector) -> Vector {
 pub fn posed(axis: Vector, hinge: Vector, swing: F64, twist: F64) -> Rotation {
   Rotation.from_axis_angle(hinge, swing).times(Rotation.from_axis_angle(axis, twist))
 }
+
+// The ends of each range, and a twist range of no width, come up often.
+pub fn random_limits(edit rng: random.Rng) -> Limits {
+  cones = [0.0, 1e-9, pi - 9e-7, pi - 1e-7, pi, uniform(edit rng, 0.0, pi), rng.float()]
+  low = [-tau, -pi, 0.0, uniform(edit rng, -tau, tau), -rng.float()][rng.below(5)]
+  high = [low, tau, uniform(edit rng, low, tau), min(low + rng.float(), tau)][rng.below(4)]
+  Limits.new(random_axis(edit rng), cones[rng.below(cones.size)], low, high)
+}
+
+// How far apart two angles are around the circle.
+pub fn arc(a: F64, b: F64) -> F64 { (a - b).sin().atan2((a - b).cos()).abs() }
+
+pub fn parts_of(rotation: Rotation) -> [F64; 4] { [rotation.w, rotation.x, rotation.y, rotation.z] }
 
 // Angles in whole degrees take in the poses that are all right angles, which random ones never do.
 pub fn random_whole_degrees(edit rng: random.Rng) -> F64 { F64(rng.below(360) - 180).to_radians() }

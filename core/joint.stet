@@ -1,0 +1,96 @@
+// Clamps a joint's poses, each of which is its rest pose times a swing times a twist.
+
+import math { tau }
+import ./euler { wind_near }
+import ./limits { Clamped, Hits, Limits, limit_slack }
+import ./rotation { Rotation, Vector, about, is_unit_quaternion }
+import ./swing_twist { SwingTwist }
+
+// What a joint may do, measured from its rest pose. Its axes are in the bone's own frame.
+pub type Joint {
+  pub readonly rest: Rotation,
+  pub readonly axis: Vector,  // This has a length of 1.
+  pub readonly cone: F64,
+  pub readonly min_twist: F64,
+  pub readonly max_twist: F64,
+}
+  claim -tau <= @min_twist <= @max_twist <= tau
+
+// Returns a joint with a round cone, whose limits are measured from `rest`.
+pub fn Joint.round(limits: Limits, rest: Rotation = Rotation.identity()) -> Joint {
+  Limits { axis, cone, min_twist, max_twist } = limits
+  Joint { rest, axis, cone, min_twist, max_twist }
+}
+
+// Whether a pose is within the limits, give or take `limit_slack`.
+pub fn Joint.contains(self, pose: Rotation) -> Bool {
+  parts = @measure(pose)
+  parts.swing_angle <= @cone + limit_slack
+    and @min_twist - limit_slack <= parts.twist_angle <= @max_twist + limit_slack
+}
+
+// Returns a pose that's within the limits as it is. Otherwise the swing goes to the nearest allowed
+// one, and the twist goes to whichever end of its range is nearer around the circle. Clamping one
+// leaves the other as it was, unless that's over by less than the slack. The quaternion keeps its
+// sign: its dot product with the given one is never negative.
+pub fn Joint.clamp(self, pose: Rotation) -> Clamped {
+  claim if @contains(pose) { identical(result.rotation, pose) and result.hits == Hits {} }
+
+  // Nothing is changed without a report.
+  claim result.hits != Hits {} or identical(result.rotation, pose)
+
+  // Blending from the given quaternion to the answer never goes the long way round.
+  claim not result.rotation.has_wrong_sign_for(pose)
+  tested claim not result.rotation.is_opposed_to(pose)
+
+  // Whatever is outside is reported, and the hits are the limits that it's beyond.
+  spec measured = @measure(pose)
+  claim result.hits.any() == not @contains(pose)
+  claim result.hits.cone == not (measured.swing_angle <= @cone + 1e-5)
+  claim result.hits.min_twist == (measured.twist_angle < @min_twist - 1e-5)
+  claim result.hits.max_twist == not (measured.twist_angle <= @max_twist + 1e-5)
+  claim not (result.hits.min_twist and result.hits.max_twist)
+
+  // No angle should be NaN, but that rests on trigonometry. With `not`, one would count as a hit.
+  parts = @measure(pose)
+  hits = Hits {
+    cone: not (parts.swing_angle <= @cone + limit_slack),
+    min_twist: parts.twist_angle < @min_twist - limit_slack,
+    max_twist: not (parts.twist_angle <= @max_twist + limit_slack),
+  }
+
+  if not hits.any() { return Clamped { rotation: pose, hits } }
+
+  // An angle that's only within the slack is clamped too, so that saving can't take it outside.
+  swing = if parts.swing_angle > @cone { about(parts.hinge(@axis), @cone) } else { parts.swing }
+  twist = about(@axis, parts.twist_angle.clamp(@min_twist, @max_twist))
+  Clamped { rotation: @add_rest(swing.times(twist)).with_sign_of(pose), hits }
+}
+
+// A caller's unit quaternion that's within the limits comes back as the same four numbers.
+pub proof fn quaternion_is_untouched(joint: Joint, w: F64, x: F64, y: F64, z: F64) {
+  require is_unit_quaternion(w, x, y, z)
+
+  spec given = Rotation.from_quaternion(w, x, y, z)
+  spec back = joint.clamp(given).rotation
+  claim if joint.contains(given) { identical((back.w, back.x, back.y, back.z), (w, x, y, z)) }
+}
+
+// Splits a pose's turn from rest, with its twist angle wound to be comparable with the limits. A
+// reversed axis could have any twist, so it gets the allowed one that's nearest to 0.
+internal fn Joint.measure(self, pose: Rotation) -> SwingTwist {
+  middle = (@min_twist + @max_twist) / 2.0
+  least_twist = wind_near(0.0, middle).clamp(@min_twist, @max_twist)
+  parts = swing_twist.split(@remove_rest(pose), @axis, twist_if_reversed: least_twist)
+  SwingTwist { ..parts, twist_angle: wind_near(parts.twist_angle, middle) }
+}
+
+// Even a product with the identity rounds, so these two skip it, to keep every bit of the answers
+// that `Limits` gives.
+fn Joint.remove_rest(self, pose: Rotation) -> Rotation {
+  if @rest == Rotation.identity() { pose } else { @rest.inverse().times(pose) }
+}
+
+fn Joint.add_rest(self, turn: Rotation) -> Rotation {
+  if @rest == Rotation.identity() { turn } else { @rest.times(turn) }
+}
