@@ -12,6 +12,7 @@ import ./core/limits
 import ./core/problem
 import ./core/rotation
 import ./core/swing_twist
+import ./core/uneven_cone
 
 pub type Problem = problem.Problem
 pub type BadSample = problem.BadSample
@@ -26,6 +27,8 @@ pub type Sample = euler.Sample
 pub type SwingTwist = swing_twist.SwingTwist
 pub type Limits = limits.Limits
 pub type Joint = joint.Joint
+pub type Cone = joint.Cone
+pub type UnevenCone = uneven_cone.UnevenCone
 pub type Hits = limits.Hits
 pub type Clamped = limits.Clamped
 
@@ -39,7 +42,7 @@ pub const lock_margin = euler.lock_margin
 pub const max_previous_angle = euler.max_previous_angle
 
 // A swing or a twist that's over its limit by no more than this many radians counts as within it.
-// `Limits.new` allows as much for a limit that's a rounded pi or 2 pi.
+// `Limits.new` and `Joint.uneven` allow as much for a limit that's a rounded pi or 2 pi.
 pub const limit_slack = limits.limit_slack
 
 // Converts angles from one convention to another. The result is the one nearest `previous`, which

@@ -1,16 +1,21 @@
 // Clamps a joint's poses, each of which is its rest pose times a swing times a twist.
 
-import math { tau }
+import math { pi, tau }
 import ./euler { wind_near }
 import ./limits { Clamped, Hits, Limits, limit_slack }
+import ./problem { Problem }
 import ./rotation { Rotation, Vector, about, is_unit_quaternion }
 import ./swing_twist { SwingTwist }
+import ./uneven_cone { UnevenCone }
+
+// The swings that a joint allows. A round cone has the angle from the twist axis to its edge.
+pub type Cone = round(F64) | uneven(UnevenCone)
 
 // What a joint may do, measured from its rest pose. Its axes are in the bone's own frame.
 pub type Joint {
   pub readonly rest: Rotation,
   pub readonly axis: Vector,  // This has a length of 1.
-  pub readonly cone: F64,
+  pub readonly cone: Cone,
   pub readonly min_twist: F64,
   pub readonly max_twist: F64,
 }
@@ -19,14 +24,33 @@ pub type Joint {
 // Returns a joint with a round cone, whose limits are measured from `rest`.
 pub fn Joint.round(limits: Limits, rest: Rotation = Rotation.identity()) -> Joint {
   Limits { axis, cone, min_twist, max_twist } = limits
-  Joint { rest, axis, cone, min_twist, max_twist }
+  Joint { rest, axis, cone: :round(cone), min_twist, max_twist }
+}
+
+// Returns a joint with an uneven cone. Only the part of `bend_axis` that's at right angles to
+// `axis` counts. Each min bend or side is from -pi to 0, and each max from 0 to pi, so a hinge has
+// both side limits at 0. One that's up to `limit_slack` beyond pi either way is taken as that
+// bound. `axis` and the twist limits are as in `Limits.new`.
+pub fn Joint.uneven(
+  axis: Vector,
+  bend_axis: Vector,
+  min_bend: F64,
+  max_bend: F64,
+  min_side: F64,
+  max_side: F64,
+  min_twist: F64,
+  max_twist: F64,
+  rest: Rotation = Rotation.identity(),
+) -> Joint fails Problem {
+  free_to_swing = Joint.round(Limits.new(axis, pi, min_twist, max_twist), rest)
+  cone = UnevenCone.new(free_to_swing.axis, bend_axis, min_bend, max_bend, min_side, max_side)
+  Joint { ..free_to_swing, cone: :uneven(cone) }
 }
 
 // Whether a pose is within the limits, give or take `limit_slack`.
 pub fn Joint.contains(self, pose: Rotation) -> Bool {
   parts = @measure(pose)
-  parts.swing_angle <= @cone + limit_slack
-    and @min_twist - limit_slack <= parts.twist_angle <= @max_twist + limit_slack
+  @allows_swing(parts) and @min_twist - limit_slack <= parts.twist_angle <= @max_twist + limit_slack
 }
 
 // Returns a pose that's within the limits as it is. Otherwise the swing goes to the nearest allowed
@@ -46,7 +70,11 @@ pub fn Joint.clamp(self, pose: Rotation) -> Clamped {
   // Whatever is outside is reported, and the hits are the limits that it's beyond.
   spec measured = @measure(pose)
   claim result.hits.any() == not @contains(pose)
-  claim result.hits.cone == not (measured.swing_angle <= @cone + 1e-5)
+  claim result.hits.cone == match @cone {
+    :round(angle) => not (measured.swing_angle <= angle + 1e-5)
+    :uneven(cone) => not (cone.overshoot(measured, @axis) <= 1e-5)
+  }
+
   claim result.hits.min_twist == (measured.twist_angle < @min_twist - 1e-5)
   claim result.hits.max_twist == not (measured.twist_angle <= @max_twist + 1e-5)
   claim not (result.hits.min_twist and result.hits.max_twist)
@@ -54,7 +82,7 @@ pub fn Joint.clamp(self, pose: Rotation) -> Clamped {
   // No angle should be NaN, but that rests on trigonometry. With `not`, one would count as a hit.
   parts = @measure(pose)
   hits = Hits {
-    cone: not (parts.swing_angle <= @cone + limit_slack),
+    cone: not @allows_swing(parts),
     min_twist: parts.twist_angle < @min_twist - limit_slack,
     max_twist: not (parts.twist_angle <= @max_twist + limit_slack),
   }
@@ -62,7 +90,7 @@ pub fn Joint.clamp(self, pose: Rotation) -> Clamped {
   if not hits.any() { return Clamped { rotation: pose, hits } }
 
   // An angle that's only within the slack is clamped too, so that saving can't take it outside.
-  swing = if parts.swing_angle > @cone { about(parts.hinge(@axis), @cone) } else { parts.swing }
+  swing = @clamp_swing(parts)
   twist = about(@axis, parts.twist_angle.clamp(@min_twist, @max_twist))
   Clamped { rotation: @add_rest(swing.times(twist)).with_sign_of(pose), hits }
 }
@@ -74,6 +102,21 @@ pub proof fn quaternion_is_untouched(joint: Joint, w: F64, x: F64, y: F64, z: F6
   spec given = Rotation.from_quaternion(w, x, y, z)
   spec back = joint.clamp(given).rotation
   claim if joint.contains(given) { identical((back.w, back.x, back.y, back.z), (w, x, y, z)) }
+}
+
+fn Joint.allows_swing(self, parts: SwingTwist) -> Bool {
+  match @cone {
+    :round(angle) => parts.swing_angle <= angle + limit_slack
+    :uneven(cone) => cone.overshoot(parts, @axis) <= limit_slack
+  }
+}
+
+fn Joint.clamp_swing(self, parts: SwingTwist) -> Rotation {
+  match @cone {
+    :round(angle) if parts.swing_angle > angle => about(parts.hinge(@axis), angle)
+    :round(_) => parts.swing
+    :uneven(cone) => cone.clamp_swing(parts, @axis)
+  }
 }
 
 // Splits a pose's turn from rest, with its twist angle wound to be comparable with the limits. A

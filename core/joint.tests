@@ -1,7 +1,7 @@
-import math { pi }
 import random
+import vectors { vec3 }
 import ./model { Matrix, parts_of, posed, random_limits, random_perpendicular, random_rotation }
-import ./model { uniform, x_axis, z_axis }
+import ./model { uniform, x_axis, y_axis, z_axis }
 
 fn turn_in_degrees(axis: Vector, degrees: F64) -> Rotation {
   Rotation.from_axis_angle(axis, degrees.to_radians())
@@ -30,4 +30,156 @@ test "a round joint clamps the turn that follows its rest pose" (seed: u32) {
       expect Matrix.of(rotation).gap(Matrix.of(rest).times(Matrix.of(expected.rotation))) < 1e-11
     }
   }
+}
+
+// The knee and the wrist twist about x and bend about y, so their side axis is z.
+fn knee(twist: F64 = 0.0, rest: Rotation = Rotation.identity()) -> Joint {
+  Joint.uneven(x_axis, y_axis, 0.0, 140.0.to_radians(), 0.0, 0.0, -twist, twist, rest)
+}
+
+fn wrist(bend_axis: Vector = y_axis) -> Joint {
+  Joint.uneven(
+    x_axis,
+    bend_axis,
+    min_bend: (-60.0).to_radians(),
+    max_bend: 80.0.to_radians(),
+    min_side: (-20.0).to_radians(),
+    max_side: 30.0.to_radians(),
+    min_twist: (-10.0).to_radians(),
+    max_twist: 10.0.to_radians(),
+  )
+}
+
+// Makes a pose for either from its bend, side and twist.
+fn bent(degrees: (F64, F64, F64)) -> Rotation {
+  swing = vec3(0.0, degrees.0, degrees.1)
+  posed(x_axis, swing.normalize() else y_axis, swing.length().to_radians(), degrees.2.to_radians())
+}
+
+fn quaternion(parts: [F64; 4]) -> Rotation {
+  Rotation.from_quaternion(parts[0], parts[1], parts[2], parts[3])
+}
+
+fn to_six_places(rotation: Rotation) -> List<F64> {
+  parts_of(rotation).map(part => part.round_to(6))
+}
+
+test "a knee or a wrist that's within its limits is untouched" {
+  (joint, pose) = each(
+    (knee(), bent((90.0, 0.0, 0.0))),
+    (knee(rest: turn_in_degrees(z_axis, 90.0)), quaternion([0.5, -0.5, 0.5, 0.5])),
+    (wrist(), quaternion([0.923927, 0.04034, 0.347369, 0.155132])),
+  )
+
+  expect joint.contains(pose)
+  expect joint.clamp(pose) == Clamped { rotation: pose, hits: Hits {} }
+}
+
+test "a knee goes to the nearest bend that it allows, which may be the long way round" {
+  (given, bend) = each(
+    ((90.0, 5.0, 0.0), 90.0),
+    ((150.0, 0.0, 0.0), 140.0),
+    ((-10.0, 0.0, 0.0), 0.0),
+    ((0.0, 90.0, 0.0), 0.0),
+    ((190.0, 0.0, 0.0), 140.0),
+    ((-100.0, 0.0, 0.0), 0.0),
+    ((-109.999999, 0.0, 0.0), 0.0),
+    ((-110.000001, 0.0, 0.0), 140.0),
+  )
+
+  clamped = knee().clamp(bent(given))
+  expect clamped.hits == Hits { cone: true }
+  expect clamped.rotation.angle_to(bent((bend, 0.0, 0.0))) < 1e-14
+}
+
+test "a wrist goes to the nearest point of its ellipse" {
+  (given, expected) = each(
+    ((70.0, 25.0, 0.0), (65.7303, 17.1007, 0.0)),
+    ((-50.0, 25.0, 0.0), (-46.3699, 19.0383, 0.0)),
+    ((-70.0, -25.0, 15.0), (-55.6096, -7.5098, 10.0)),
+  )
+
+  clamped = wrist().clamp(bent(given))
+  expect clamped.hits == Hits { cone: true, max_twist: given.2 > 10.0 }
+  expect clamped.rotation.angle_to(bent(expected)).to_degrees() < 7.1e-5
+}
+
+test "only the bend axis's part at right angles to the twist axis counts" {
+  joint = wrist(bend_axis: each(y_axis, vec3(3.0, 2.0, 0.0)))
+  clamped = joint.clamp(bent((-70.0, -25.0, 15.0)))
+  expect clamped.hits == Hits { cone: true, max_twist: true }
+  expect to_six_places(clamped.rotation) == [0.87912, 0.076913, -0.469834, -0.022083]
+  expect joint.cone is :uneven(cone) and cone.bend_axis == y_axis and cone.side_axis == z_axis
+}
+
+test "a clamped knee is a whole pose, with the sign of the one given" {
+  (rest, given, expected) = each(
+    (0.0, [0.5, 0.0, -0.866025, 0.0], [-0.34202, 0.0, -0.939693, 0.0]),
+    (
+      90.0,
+      [-0.183013, 0.683013, -0.683013, -0.183013],
+      [-0.241845, 0.664463, -0.664463, -0.241845],
+    ),
+    (90.0, [1.0, 0.0, 0.0, 0.0], [0.707107, 0.0, 0.0, 0.707107]),
+  )
+
+  clamped = knee(rest: turn_in_degrees(z_axis, rest)).clamp(quaternion(given))
+  expect clamped.hits == Hits { cone: true }
+  expect to_six_places(clamped.rotation) == expected
+}
+
+test "the slack is in the twist axis's direction, and not in the side" {
+  (joint, at_limit) = (knee(twist: 10.0.to_radians()), bent((140.0, 0.0, 0.0)))
+  within = at_limit.times(Rotation.from_axis_angle(z_axis, 9e-6))
+  expect joint.clamp(within) == Clamped { rotation: within, hits: Hits {} }
+  clamped = joint.clamp(at_limit.times(Rotation.from_axis_angle(z_axis, 1.1e-5)))
+  expect clamped.hits == Hits { cone: true }
+  expect SwingTwist.of(clamped.rotation, x_axis).swing.z.abs() < 1e-15
+}
+
+test "a swing whose two readings tie is clamped the short way" {
+  sign = each(1.0, -1.0)
+  hinge = Joint.uneven(x_axis, y_axis, -1.0, 1.0, 0.0, 0.0, 0.0, 0.0)
+  clamped = hinge.clamp(quaternion([0.0, 0.0, sign, 0.0]))
+  expect clamped.rotation.angle_to(Rotation.from_axis_angle(y_axis, sign)) < 1e-14
+}
+
+test "four equal limits give a round cone's answers" (seed: u32) {
+  var rng = random.new(seed)
+  for _ in 0..10 {
+    Limits { axis, cone, min_twist, max_twist } = random_limits(edit rng)
+    (bend_axis, rest) = (random_perpendicular(edit rng, axis), random_rotation(edit rng))
+    round = Joint.round(Limits.new(axis, cone, min_twist, max_twist), rest)
+    uneven = Joint.uneven(axis, bend_axis, -cone, cone, -cone, cone, min_twist, max_twist, rest)
+    for swing in [cone + 9.9e-6, cone + 1.01e-5, pi * rng.float(), pi - 4e-7, pi - 4e-16, pi] {
+      hinge = random_perpendicular(edit rng, axis)
+      pose = rest.times(posed(axis, hinge, swing, uniform(edit rng, -pi, pi)))
+      (found, expected) = (uneven.clamp(pose), round.clamp(pose))
+      expect found.hits == expected.hits
+      expect found.rotation.angle_to(expected.rotation) < 1e-12
+    }
+  }
+}
+
+test "a rounded pi is accepted as a bend or a side, and reads back as pi" {
+  rounded = each(3.141593, pi + 1e-5)
+  joint = Joint.uneven(x_axis, y_axis, -rounded, rounded, -rounded, rounded, 0.0, 0.0)
+  expect joint.cone is :uneven(cone)
+    and [cone.min_bend, cone.max_bend, cone.min_side, cone.max_side] == [-pi, pi, -pi, pi]
+}
+
+test "a bend or a side that's on the wrong side of 0, too large or NaN is a bad cone" {
+  bad = each(-0.1, -1e-9, 3.1417, pi + 1.001e-5, F64.nan())
+  (low, high) = each((-bad, 1.0), (-1.0, bad))
+  expect Joint.uneven(x_axis, y_axis, low, high, 0.0, 0.0, 0.0, 0.0) fails :bad_cone
+  expect Joint.uneven(x_axis, y_axis, 0.0, 0.0, low, high, 0.0, 0.0) fails :bad_cone
+}
+
+test "a bend axis has to have a direction, and one that isn't along the twist axis" {
+  expect wrist(bend_axis: y_axis * 0.0) fails :zero_length
+  expect wrist(bend_axis: y_axis * F64.nan()) fails :not_finite
+  too_near = each(x_axis, vec3(-2.0, 0.001, 0.0), vec3(1.0, 0.001, 0.0))
+  expect wrist(bend_axis: too_near) fails :parallel_axes
+  far_enough = each(vec3(1.0, 0.002, 0.0), vec3(-1.0, 0.001000001, 0.0))
+  expect wrist(bend_axis: far_enough * each(1.0, 1e-300, 1e300)) == wrist()
 }

@@ -48,7 +48,7 @@ pub fn Limits.new(axis: Vector, cone: F64, min_twist: F64, max_twist: F64) -> Li
       :bad_twist_range => not is_range_good
       :not_finite => not axis.is_finite()
       :zero_length => axis.is_finite() and not has_direction(axis)
-      :wound_too_far => false
+      :wound_too_far | :parallel_axes => false
     }
   }
 

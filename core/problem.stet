@@ -1,6 +1,12 @@
 // Why the package refused its input.
 
-pub type Problem = not_finite | zero_length | wound_too_far | bad_cone | bad_twist_range
+pub type Problem =
+  | not_finite
+  | zero_length
+  | wound_too_far
+  | bad_cone
+  | bad_twist_range
+  | parallel_axes
 
 pub Problem is Shown {
   fn text(self) -> Text {
@@ -10,6 +16,7 @@ pub Problem is Shown {
       :wound_too_far => "the previous sample has an angle beyond max_previous_angle"
       :bad_cone => "the cone's angle has to be from 0 to pi radians"
       :bad_twist_range => "the twist limits have to be in order, and from -2 pi to 2 pi radians"
+      :parallel_axes => "the bend axis is within 0.001 radians of the twist axis or its opposite"
     }
   }
 }

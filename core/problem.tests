@@ -5,5 +5,6 @@ test "each problem says what was wrong" {
     "the previous sample has an angle beyond max_previous_angle",
     "the cone's angle has to be from 0 to pi radians",
     "the twist limits have to be in order, and from -2 pi to 2 pi radians",
+    "the bend axis is within 0.001 radians of the twist axis or its opposite",
   ]
 }
