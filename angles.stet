@@ -29,6 +29,7 @@ pub type Limits = limits.Limits
 pub type Joint = joint.Joint
 pub type Cone = joint.Cone
 pub type UnevenCone = uneven_cone.UnevenCone
+pub type Reading = joint.Reading
 pub type Hits = limits.Hits
 pub type Clamped = limits.Clamped
 

@@ -21,6 +21,9 @@ pub type Joint {
 }
   claim -tau <= @min_twist <= @max_twist <= tau
 
+// A pose's angles from rest, in a joint with an uneven cone.
+pub data Reading { bend: F64, side: F64, twist: F64 }
+
 // Returns a joint with a round cone, whose limits are measured from `rest`.
 pub fn Joint.round(limits: Limits, rest: Rotation = Rotation.identity()) -> Joint {
   Limits { axis, cone, min_twist, max_twist } = limits
@@ -93,6 +96,17 @@ pub fn Joint.clamp(self, pose: Rotation) -> Clamped {
   swing = @clamp_swing(parts)
   twist = about(@axis, parts.twist_angle.clamp(@min_twist, @max_twist))
   Clamped { rotation: @add_rest(swing.times(twist)).with_sign_of(pose), hits }
+}
+
+// Returns a pose's angles, whatever the limits are. The swing is read the short way, and the twist
+// is from -pi to pi, or 0 if the axis is reversed. A round cone has no bend axis, so it gives none.
+pub fn Joint.read(self, pose: Rotation) -> Reading? {
+  claim (result is none) == (@cone is :round(_))
+
+  :uneven(cone) = @cone else return none
+  parts = swing_twist.split(@remove_rest(pose), @axis, twist_if_reversed: 0.0)
+  swing = cone.bend_and_side(parts, @axis)
+  Reading { bend: swing.x, side: swing.y, twist: parts.twist_angle }
 }
 
 // A caller's unit quaternion that's within the limits comes back as the same four numbers.

@@ -161,6 +161,29 @@ test "four equal limits give a round cone's answers" (seed: u32) {
   }
 }
 
+test "a pose is read from rest, unclamped and the short way" {
+  turned = knee(rest: turn_in_degrees(z_axis, 90.0))
+  (joint, pose, expected) = each(
+    (knee(), turn_in_degrees(y_axis, 190.0), [-170.0, 0.0, 0.0]),
+    (knee(), bent((0.0, 0.0, 200.0)), [0.0, 0.0, -160.0]),
+    (wrist(), quaternion([0.923927, 0.04034, 0.347369, 0.155132]), [40.0, 20.0, 5.0]),
+    (turned, quaternion([0.5, -0.5, 0.5, 0.5]), [90.0, 0.0, 0.0]),
+    (turned, Rotation.identity(), [0.0, -90.0, 0.0]),
+  )
+
+  expect joint.read(pose) is some(Reading { bend, side, twist })
+    and [bend, side, twist].map(angle => angle.to_degrees().round_to(2)) == expected
+}
+
+test "a reversed axis is read with no twist, whatever the limits are" {
+  joint = Joint.uneven(x_axis, y_axis, 0.0, 1.0, 0.0, 0.0, 0.3, 0.8)
+  expect joint.read(quaternion([0.0, 0.0, 1.0, 0.0])) == Reading { bend: pi, side: 0.0, twist: 0.0 }
+}
+
+test "a round cone has no reading" {
+  expect Joint.round(Limits.new(x_axis, 1.0, 0.0, 0.0)).read(Rotation.identity()) is none
+}
+
 test "a rounded pi is accepted as a bend or a side, and reads back as pi" {
   rounded = each(3.141593, pi + 1e-5)
   joint = Joint.uneven(x_axis, y_axis, -rounded, rounded, -rounded, rounded, 0.0, 0.0)

@@ -71,7 +71,7 @@ internal fn UnevenCone.clamp_swing(self, parts: SwingTwist, axis: Vector) -> Rot
 }
 
 // Reads a swing the short way, with its bend as x and its side as y.
-fn UnevenCone.bend_and_side(self, parts: SwingTwist, axis: Vector) -> Point {
+internal fn UnevenCone.bend_and_side(self, parts: SwingTwist, axis: Vector) -> Point {
   hinge = parts.hinge(axis)
   vec2(hinge.dot(@bend_axis), hinge.dot(@side_axis)) * parts.swing_angle
 }
