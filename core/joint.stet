@@ -5,7 +5,7 @@ import ./euler { wind_near }
 import ./limits { Clamped, Hits, Limits, limit_slack }
 import ./problem { Problem }
 import ./rotation { Rotation, Vector, about, is_unit_quaternion }
-import ./swing_twist { SwingTwist }
+import ./swing_twist { SwingTwist, reverses_axis }
 import ./uneven_cone { UnevenCone }
 
 // The swings that a joint allows. A round cone has the angle from the twist axis to its edge.
@@ -133,12 +133,32 @@ fn Joint.clamp_swing(self, parts: SwingTwist) -> Rotation {
   }
 }
 
-// Splits a pose's turn from rest, with its twist angle wound to be comparable with the limits. A
-// reversed axis could have any twist, so it gets the allowed one that's nearest to 0.
+// Splits a pose's turn from rest. A reversed axis could have any twist, so it gets the allowed one
+// that's nearest to 0, unless that hits the cone and another wouldn't.
 internal fn Joint.measure(self, pose: Rotation) -> SwingTwist {
+  turn = @remove_rest(pose)
+  parts = @split(turn, twist_if_reversed: 0.0)
+  :uneven(cone) = @cone else return parts
+  if not reverses_axis(parts.swing_angle) or @allows_swing(parts) { return parts }
+
+  // More twist turns a reversed swing's direction by half as much. Each quarter ellipse reaches
+  // farthest on one of its axes, so the best twist gives a pure bend or side, or is at a limit.
+  swing = cone.bend_and_side(parts, @axis)
+  pure_bend = parts.twist_angle - 2.0 * swing.y.atan2(swing.x)
+  for twist in [pure_bend, pure_bend + pi, @min_twist, @max_twist] {
+    other = @split(turn, twist_if_reversed: twist)
+    if @allows_swing(other) { return other }
+  }
+
+  parts
+}
+
+// Splits a turn, with its twist angle wound to be comparable with the limits. A reversed axis gets
+// the allowed twist that's nearest to the one given.
+fn Joint.split(self, turn: Rotation, twist_if_reversed: F64) -> SwingTwist {
   middle = (@min_twist + @max_twist) / 2.0
-  least_twist = wind_near(0.0, middle).clamp(@min_twist, @max_twist)
-  parts = swing_twist.split(@remove_rest(pose), @axis, twist_if_reversed: least_twist)
+  allowed = wind_near(twist_if_reversed, middle).clamp(@min_twist, @max_twist)
+  parts = swing_twist.split(turn, @axis, twist_if_reversed: allowed)
   SwingTwist { ..parts, twist_angle: wind_near(parts.twist_angle, middle) }
 }
 

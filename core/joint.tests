@@ -144,6 +144,23 @@ test "a swing whose two readings tie is clamped the short way" {
   expect clamped.rotation.angle_to(Rotation.from_axis_angle(y_axis, sign)) < 1e-14
 }
 
+test "a knee that folds right back may still twist" {
+  joint = Joint.uneven(x_axis, y_axis, 0.0, pi, 0.0, 0.0, (-10.0).to_radians(), 10.0.to_radians())
+  folded = bent((180.0, 0.0, 5.0))
+  expect joint.clamp(folded) == Clamped { rotation: folded, hits: Hits {} }
+  clamped = joint.clamp(bent((190.0, 0.0, 5.0))).rotation
+  expect clamped.angle_to(folded) < 1e-14 and joint.contains(clamped)
+  expect joint.clamp(bent((180.0, 0.0, 11.0))).hits == Hits { cone: true }
+}
+
+test "a reversed axis that no twist can bring into the cone gets the least twist that's allowed" {
+  (low, high, twist) = each((-10.0, 20.0, 0.0), (30.0, 60.0, 30.0), (200.0, 350.0, -10.0))
+  joint = Joint.uneven(x_axis, y_axis, 0.0, pi / 2.0, 0.0, 0.0, low.to_radians(), high.to_radians())
+  clamped = joint.clamp(bent((180.0, 0.0, 15.0)))
+  expect clamped.hits == Hits { cone: true }
+  expect clamped.rotation.angle_to(bent((90.0, 0.0, twist))) < 1e-14
+}
+
 test "four equal limits give a round cone's answers" (seed: u32) {
   var rng = random.new(seed)
   for _ in 0..10 {

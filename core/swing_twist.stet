@@ -29,12 +29,14 @@ pub fn SwingTwist.of(rotation: Rotation, axis: Vector) -> SwingTwist fails Probl
 internal fn split(rotation: Rotation, axis: Vector, twist_if_reversed: F64) -> SwingTwist {
   along = rotation.vector_part().dot(axis)
   swing_angle = 2.0 * across(rotation, axis).length().atan2(rotation.w.hypot(along))
-  is_reversed = swing_angle >= pi - lock_margin
+  is_reversed = reverses_axis(swing_angle)
   twist_angle = if is_reversed { twist_if_reversed } else { 2.0 * along.atan2(rotation.w) }
   twist = about(axis, twist_angle)
   swing = rotation.times(twist.inverse())
   SwingTwist { swing, twist, swing_angle, twist_angle: wind_near(twist_angle, 0.0) }
 }
+
+internal fn reverses_axis(swing_angle: F64) -> Bool { swing_angle >= pi - lock_margin }
 
 // Returns the unit vector about which the swing turns by `swing_angle`, or zero if there's no
 // swing.
