@@ -2,9 +2,9 @@
 
 import math { pi, tau }
 import ./euler { wind_near }
-import ./limits { Clamped, Hits, Limits, limit_slack }
+import ./limits { Clamped, Hits, Limits, is_taken_as, limit_slack }
 import ./problem { Problem }
-import ./rotation { Rotation, Vector, about, is_unit_quaternion }
+import ./rotation { Rotation, Vector, about, has_direction, is_unit_quaternion, unit_vector }
 import ./swing_twist { SwingTwist, reverses_axis }
 import ./uneven_cone { UnevenCone }
 
@@ -26,6 +26,10 @@ pub data Reading { bend: F64, side: F64, twist: F64 }
 
 // Returns a joint with a round cone, whose limits are measured from `rest`.
 pub fn Joint.round(limits: Limits, rest: Rotation = Rotation.identity()) -> Joint {
+  claim identical((result.rest, result.axis), (rest, limits.axis))
+  claim result.cone == :round(limits.cone)
+  claim result.min_twist == limits.min_twist and result.max_twist == limits.max_twist
+
   Limits { axis, cone, min_twist, max_twist } = limits
   Joint { rest, axis, cone: :round(cone), min_twist, max_twist }
 }
@@ -45,9 +49,45 @@ pub fn Joint.uneven(
   max_twist: F64,
   rest: Rotation = Rotation.identity(),
 ) -> Joint fails Problem {
+  spec is_cone_good = -pi - 1e-5 <= min_bend <= 0.0 <= max_bend <= pi + 1e-5
+    and -pi - 1e-5 <= min_side <= 0.0 <= max_side <= pi + 1e-5
+  spec is_range_good = -tau - 1e-5 <= min_twist <= max_twist <= tau + 1e-5
+  spec have_directions = has_direction(axis) and has_direction(bend_axis)
+
+  claim succeeds
+    == (have_directions and not are_parallel(axis, bend_axis) and is_cone_good and is_range_good)
+  claim if fails problem {
+    match problem {
+      :bad_cone => not is_cone_good
+      :bad_twist_range => not is_range_good
+      :not_finite => not (axis.is_finite() and bend_axis.is_finite())
+      :zero_length => [axis, bend_axis].any(given => given.is_finite() and not has_direction(given))
+      :parallel_axes => have_directions and are_parallel(axis, bend_axis)
+      :wound_too_far => false
+    }
+  }
+
+  claim if succeeds {
+    identical(result.rest, rest)
+      and result.cone is :uneven(kept)
+      and is_taken_as(min_bend, kept.min_bend, bound: pi)
+      and is_taken_as(max_bend, kept.max_bend, bound: pi)
+      and is_taken_as(min_side, kept.min_side, bound: pi)
+      and is_taken_as(max_side, kept.max_side, bound: pi)
+      and is_taken_as(min_twist, result.min_twist, bound: tau)
+      and is_taken_as(max_twist, result.max_twist, bound: tau)
+  }
+
   free_to_swing = Joint.round(Limits.new(axis, pi, min_twist, max_twist), rest)
   cone = UnevenCone.new(free_to_swing.axis, bend_axis, min_bend, max_bend, min_side, max_side)
   Joint { ..free_to_swing, cone: :uneven(cone) }
+}
+
+// Whether two axes are within 0.001 radians of lying along one line.
+spec fn are_parallel(first: Vector, second: Vector) -> Bool {
+  unit_vector(first) returns a
+    and unit_vector(second) returns b
+    and a.cross(b).length() <= 0.001.sin()
 }
 
 // Whether a pose is within the limits, give or take `limit_slack`.

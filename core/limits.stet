@@ -73,7 +73,7 @@ pub fn Limits.new(axis: Vector, cone: F64, min_twist: F64, max_twist: F64) -> Li
 }
 
 // Whether a limit is kept as it was given, or as the bound if it was beyond that on either side.
-spec fn is_taken_as(given: F64, kept: F64, bound: F64) -> Bool {
+internal spec fn is_taken_as(given: F64, kept: F64, bound: F64) -> Bool {
   kept == if given > bound { bound } else if given < -bound { -bound } else { given }
 }
 

@@ -79,6 +79,9 @@ internal fn UnevenCone.bend_and_side(self, parts: SwingTwist, axis: Vector) -> P
 // Returns the allowed point that's nearest to a swing's short reading, or to its long one if that's
 // nearer.
 fn UnevenCone.nearest_either_way(self, short: Point, swing_angle: F64) -> Point {
+  // So a knee is never sent backward, nor a hinge sideways.
+  claim not @is_past_a_limit(result)
+
   from_short = @nearest(short)
   short_gap = (short - from_short).length()
 
@@ -90,7 +93,19 @@ fn UnevenCone.nearest_either_way(self, short: Point, swing_angle: F64) -> Point 
 }
 
 // The nearest allowed point is always in the given one's own quadrant.
-fn UnevenCone.nearest(self, point: Point) -> Point { ellipse.nearest_point(point, @radii(point)) }
+fn UnevenCone.nearest(self, point: Point) -> Point {
+  claim not @is_past_a_limit(result)
+
+  ellipse.nearest_point(point, @radii(point))
+}
+
+// Whether a point is beyond one of the four limits, by more than rounding.
+spec fn UnevenCone.is_past_a_limit(self, point: Point) -> Bool {
+  point.x < @min_bend - 1e-11
+    or point.x > @max_bend + 1e-11
+    or point.y < @min_side - 1e-11
+    or point.y > @max_side + 1e-11
+}
 
 // Returns the radii of the quarter ellipse in a point's quadrant.
 fn UnevenCone.radii(self, point: Point) -> Point {

@@ -167,3 +167,8 @@ test "a clamped pose is within its limits, even if it ends up with its axis reve
     }
   }
 }
+
+test "a bend of -0 isn't clamped to a backward one" {
+  cone = UnevenCone.new(vec3(1.0, 0.0, 0.0), vec3(0.0, 1.0, 0.0), 0.0, 0.3, 0.0, 1.0)
+  expect cone.nearest(vec2(-0.0, 2.0)).x >= 0.0
+}
