@@ -1,13 +1,14 @@
 # Notes
 
 ## Open questions
-- **Which twist does a reversed axis have in an uneven cone?** The ticket says "as today", which is the
-  allowed twist nearest to 0. But there the twist decides which way the swing points, so a knee that
-  may bend 180° and twist 10° would get a hit at (180°, 0°, 5°), against rules 5 and 6. So such a pose
-  is within the limits if any allowed twist puts its swing in the cone. Otherwise it's as today.
-- **And in a reading?** It's 0, as in `SwingTwist.of`, so that a reading never depends on the limits.
-- **May `bad_cone`'s message change?** It says "from 0 to pi radians", which is misleading for a min
-  bend or side. It's kept, since today's programs have to get the same answers.
+- **May snapping go beyond the tolerance?** 0.00005° is 8.7e-7 radians, so snapping two or three angles,
+  or one at gimbal lock, can take a triple more than 1e-6 from the rotation. zyx (10.00004°, 20.00004°,
+  30.00004°) would end up 1.06e-6 away. The ticket doesn't name rule 1, so it holds: there, only as many
+  angles snap as the tolerance allows. Snapping them all would need a tolerance of 3e-6.
+- **May it move the first angle at gimbal lock?** After a previous sample that starts with 25.00002°,
+  the ticket would give 25°, and rule 3 gives 25.00002°. The ticket doesn't name that rule, so it holds.
+- **May the option be a parameter?** A program that stores `convert` or `convert_track` in a variable
+  would stop building if either gained one, even with a default. So the option is a second pair of calls.
 
 ## Rules that must always hold
 1. My converted angles describe the rotation that I gave, within the tolerance, even at gimbal lock.
@@ -25,6 +26,7 @@
 10. A clamped swing is the nearest allowed one. In an uneven cone, that's in the plane of bend and side,
     to within 1e-9 radians, from the short or the long reading, whichever is nearer.
 11. Clamping a swing never changes a twist that's in range.
+12. Snapping never moves an angle by more than 0.00005°, and never changes whether lock is reported.
 
 ## Other rules that a user would notice
 - The nearest triple is the one with the least sum of the squared changes in its three angles. At
@@ -39,8 +41,17 @@
 - A track never looks ahead at gimbal lock. So zxz (0°, 0°, 0°), (120°, 0°, 0°), (120°, 1°, 0°) comes
   back as (0°, 0°, 0°), (0°, 0°, 120°), (-60°, -1°, 180°). One that starts at lock can jump likewise.
 - A track whose angles wind beyond `max_previous_angle` fails at the next sample.
+- With snapping, the nearest triple is chosen first. Then each angle within 0.00005° of a whole number
+  of degrees becomes that number, bit for bit as `Angles.from_degrees` makes it, and never -0. Wound
+  angles stay wound. In a track, each sample follows on from the snapped one before it.
+- The 0.00005° is measured in radians, on the move itself. So an angle that's over by a rounding error
+  stays as it is, even if `to_degrees` rounds it back to within that.
+- If the tolerance allows a choice of as many angles to snap, the earlier ones are snapped.
+- At gimbal lock, snapping gives a previous first angle of -0 as 0, which is the same value.
 - A round cone is centered on the twist axis.
 - A twist range may cross a half turn, as 150° to 210° does. One that spans a whole turn is never hit.
-- If the swing reverses the axis, to within `lock_margin`, any twist would fit. `SwingTwist.of` gives
-  0. Limits take the allowed twist that's nearest to 0, so only the cone can be hit. An uneven cone
-  isn't hit if some other allowed twist would avoid that.
+- If the swing reverses the axis, to within `lock_margin`, any twist would fit. In clamping, such a pose
+  is within the limits if any allowed twist puts its swing in the cone. Otherwise it takes the allowed
+  twist that's nearest to 0, so only the cone can be hit.
+- `SwingTwist.of` and `read` give a reversed axis a twist of 0, so a reading never depends on the limits.
+- `bad_cone`'s message gives the range of a round cone, of a max bend or side, and of a min one.
