@@ -14,7 +14,8 @@ pub Problem is Shown {
       :not_finite => "a number is infinite or NaN"
       :zero_length => "an axis or a quaternion has a length of zero"
       :wound_too_far => "the previous sample has an angle beyond max_previous_angle"
-      :bad_cone => "the cone's angle has to be from 0 to pi radians"
+      :bad_cone =>
+        "a cone or a max bend or side has to be from 0 to pi radians, and a min from -pi to 0"
       :bad_twist_range => "the twist limits have to be in order, and from -2 pi to 2 pi radians"
       :parallel_axes => "the bend axis is within 0.001 radians of the twist axis or its opposite"
     }
