@@ -11,6 +11,7 @@ import ./core/joint
 import ./core/limits
 import ./core/problem
 import ./core/rotation
+import ./core/snap
 import ./core/swing_twist
 import ./core/uneven_cone
 
@@ -76,6 +77,18 @@ pub fn convert(angles: Angles, from: Convention, to: Convention, previous: Angle
     some(before) => to.to_angles_near(orientation, before)
     none => to.to_angles(orientation)
   }
+}
+
+// Converts as `convert` does, and then makes each angle that's within 0.00005 degrees of a whole
+// number of degrees exactly that number, in radians. An angle is left as it is if snapping it too
+// would exceed the tolerance, or if it's the first at gimbal lock, which keeps its previous value.
+pub fn convert_snapped(
+  angles: Angles,
+  from: Convention,
+  to: Convention,
+  previous: Angles? = none,
+) -> Sample fails Problem {
+  snap.to_whole_degrees(convert(angles, from, to, previous), to, from.to_rotation(angles))
 }
 
 // Converts each sample of a track as `convert` does, following on from the one before it. To
