@@ -109,32 +109,75 @@ pub fn convert_track(
   claim if succeeds { keeps_first_at_lock(result, previous) }
 
   // It fails just when `convert` refuses a sample, and names the first of those, and its problem.
-  claim succeeds == converts_up_to(track.size, track, from, to, previous)
+  claim succeeds == converts_up_to(track.size, track, from, to, previous, snaps: false)
   claim if fails BadSample { index, problem } {
     0 <= index < track.size
-      and converts_up_to(index, track, from, to, previous)
-      and convert(track[index], from, to, reached(index, track, from, to, previous)) fails refusal
+      and converts_up_to(index, track, from, to, previous, snaps: false)
+      and convert(
+        track[index],
+        from,
+        to,
+        reached(index, track, from, to, previous, snaps: false),
+      ) fails refusal
       and refusal == problem
   }
 
+  convert_each(track, from, to, previous, snaps: false)
+}
+
+// Converts each sample of a track as `convert_snapped` does, following on from the snapped one
+// before it. Otherwise it's like `convert_track`.
+pub fn convert_track_snapped(
+  track: [Angles],
+  from: Convention,
+  to: Convention,
+  previous: Angles? = none,
+) -> List<Sample> fails BadSample {
+  convert_each(track, from, to, previous, snaps: true)
+}
+
+fn convert_each(
+  track: [Angles],
+  from: Convention,
+  to: Convention,
+  previous: Angles?,
+  snaps: Bool,
+) -> List<Sample> fails BadSample {
   var samples = List<Sample>(), last = previous
   samples.reserve(track.size)
   for index, angles in track {
     invariant samples.size == index and identical(last, angles_before(index, samples, previous))
-    invariant identical(last, reached(index, track, from, to, previous))
+    invariant identical(last, reached(index, track, from, to, previous, snaps))
 
     // This is why the sample that fails is the first bad one.
-    invariant converts_up_to(index, track, from, to, previous)
+    invariant converts_up_to(index, track, from, to, previous, snaps)
     invariant every i, done in samples {
-      identical(done, convert(track[i], from, to, angles_before(i, samples, previous)))
+      identical(done, convert_one(track[i], from, to, angles_before(i, samples, previous), snaps))
     }
 
-    sample = convert(angles, from, to, last) catch e { fail BadSample { index, problem: e } }
+    sample = convert_one(angles, from, to, last, snaps) catch e {
+      fail BadSample { index, problem: e }
+    }
+
     samples.push(sample)
     last = sample.angles
   }
 
   samples
+}
+
+fn convert_one(
+  angles: Angles,
+  from: Convention,
+  to: Convention,
+  previous: Angles?,
+  snaps: Bool,
+) -> Sample fails Problem {
+  if snaps {
+    convert_snapped(angles, from, to, previous)
+  } else {
+    convert(angles, from, to, previous)
+  }
 }
 
 // The angles that a track has reached, once `count` samples have been converted one after another.
@@ -144,10 +187,15 @@ spec fn reached(
   from: Convention,
   to: Convention,
   previous: Angles?,
+  snaps: Bool,
 ) -> Angles? {
   if not (0 < count <= track.size) { return previous }
-  before = reached(count - 1, track, from, to, previous)
-  if convert(track[count - 1], from, to, before) returns sample { sample.angles } else { before }
+  before = reached(count - 1, track, from, to, previous, snaps)
+  if convert_one(track[count - 1], from, to, before, snaps) returns sample {
+    sample.angles
+  } else {
+    before
+  }
 }
 
 // Whether each of the first `count` samples is finite, and comes after angles that can be followed.
@@ -157,9 +205,12 @@ spec fn converts_up_to(
   from: Convention,
   to: Convention,
   previous: Angles?,
+  snaps: Bool,
 ) -> Bool {
   every i, angles in track {
-    if i < count { can_convert(angles, reached(i, track, from, to, previous)) }
+    if i < count {
+      can_convert(angles, reached(i, track, from, to, previous, snaps))
+    }
   }
 }
 

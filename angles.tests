@@ -1,6 +1,6 @@
 import math { pi }
 import random
-import ./core/model { Matrix, all_conventions, locked_seconds, random_angles, uniform }
+import ./core/model { Matrix, Precision, all_conventions, locked_seconds, random_angles, uniform }
 
 const aircraft = Convention { order: :zyx }
 const camera = Convention { order: :yxz }
@@ -318,4 +318,63 @@ test "snapping keeps the tolerance at the largest previous angles" (
     angles = convert_snapped(given, convention, convention, previous).angles
     expect Matrix.of_angles(convention, angles).gap(Matrix.of_angles(convention, given)) < 1e-6
   }
+}
+
+test "a snapped track stays wound" {
+  track = [170.0, 179.0, -172.00002].map(yaw => Angles.from_degrees(yaw, 20.0, 0.0))
+  expect convert_track_snapped(track, aircraft, aircraft).map(sample => bits(sample.angles))
+    == [170.0, 179.0, 188.0].map(yaw => bits(Angles.from_degrees(yaw, 20.0, 0.0)))
+}
+
+test "a level camera that was saved to six places comes back with one pitch and one roll" {
+  xyz = Convention { order: :xyz }
+  keys = List.filled_by(360, yaw => Angles.from_degrees(F64(yaw), 20.0, 0.0))
+  saved = keys.map(key => Precision.six_places.keep_angles(convert(key, aircraft, xyz).angles))
+  expect convert_track_snapped(saved, xyz, aircraft).map(sample => bits(sample.angles))
+    == keys.map(bits)
+}
+
+test "a snapped track enters lock with the first angle that it gave for the sample before" {
+  track = [Angles.from_degrees(25.00002, 80.0, 0.0), Angles.from_degrees(40.0, 90.0, 10.0)]
+  expect convert_track_snapped(track, aircraft, aircraft)[1]
+    == Sample { angles: Angles.from_degrees(25.0, 90.0, -5.0), is_locked: true }
+}
+
+test "each sample of a snapped track follows on from the snapped one before it" (
+  seed: u32,
+  from: Convention,
+  to: Convention,
+) {
+  var rng = random.new(seed)
+  track = List.filled_by(30, _ => convert(nearly_whole(edit rng), to, from).angles)
+  var before = nearly_whole(edit rng)
+  (plain, samples) =
+    (convert_track(track, from, to, before), convert_track_snapped(track, from, to, before))
+  expect samples.map(sample => sample.is_locked) == plain.map(sample => sample.is_locked)
+  for i, sample in samples {
+    expect sample == convert_snapped(track[i], from, to, before)
+    expect largest_change(sample.angles, before) < pi + 1e-6
+    before = sample.angles
+  }
+}
+
+test "a snapped track is refused as any other is" {
+  track = [Angles.from_degrees(1.0, 2.0, 3.0), Angles.from_degrees(F64.nan(), 0.0, 0.0)]
+  expect convert_track_snapped(track, aircraft, aircraft) fails BadSample {
+    index: 1,
+    problem: :not_finite,
+  }
+
+  spin = List.filled_by(4, i => Angles { first: 1e8 - 1.5 + F64(i), second: 0.0, third: 0.0 })
+  expect convert_track_snapped(spin, aircraft, aircraft, spin[0]) fails BadSample {
+    index: 3,
+    problem: :wound_too_far,
+  }
+}
+
+// This would stop building if either call gained a parameter, even one with a default.
+test "a program may keep convert or convert_track in a variable" {
+  (one, many) = (convert, convert_track)
+  given = Angles.from_degrees(10.0, 20.0, 30.0)
+  expect many([given], aircraft, camera, none) == [one(given, aircraft, camera, none)]
 }

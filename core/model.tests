@@ -197,7 +197,7 @@ fn Precision.keep_quaternion(self, rotation: Rotation) -> Rotation {
   )
 }
 
-fn Precision.keep_angles(self, angles: Angles) -> Angles {
+pub fn Precision.keep_angles(self, angles: Angles) -> Angles {
   Angles { first: @keep(angles.first), second: @keep(angles.second), third: @keep(angles.third) }
 }
 
