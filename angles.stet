@@ -88,6 +88,29 @@ pub fn convert_snapped(
   to: Convention,
   previous: Angles? = none,
 ) -> Sample fails Problem {
+  claim succeeds == can_convert(angles, previous)
+  claim if fails problem {
+    convert(angles, from, to, previous) fails refusal and refusal == problem
+  }
+
+  claim if succeeds and result.is_locked {
+    snap.keeps_value(result.angles.first, previous?.first else 0.0)
+  }
+
+  // No angle moves by more than 0.00005 degrees, and whether there's lock doesn't change.
+  claim if succeeds {
+    plain = convert(angles, from, to, previous)
+    snap.is_snapped_from(result.angles, plain.angles) and result.is_locked == plain.is_locked
+  }
+
+  // This passes on the rest of what's proved of snapping, such as that it keeps the tolerance.
+  claim if succeeds {
+    identical(
+      result,
+      snap.to_whole_degrees(convert(angles, from, to, previous), to, from.to_rotation(angles)),
+    )
+  }
+
   snap.to_whole_degrees(convert(angles, from, to, previous), to, from.to_rotation(angles))
 }
 
@@ -110,16 +133,8 @@ pub fn convert_track(
 
   // It fails just when `convert` refuses a sample, and names the first of those, and its problem.
   claim succeeds == converts_up_to(track.size, track, from, to, previous, snaps: false)
-  claim if fails BadSample { index, problem } {
-    0 <= index < track.size
-      and converts_up_to(index, track, from, to, previous, snaps: false)
-      and convert(
-        track[index],
-        from,
-        to,
-        reached(index, track, from, to, previous, snaps: false),
-      ) fails refusal
-      and refusal == problem
+  claim if fails bad {
+    is_first_refused(bad, track, from, to, previous, snaps: false)
   }
 
   convert_each(track, from, to, previous, snaps: false)
@@ -133,6 +148,18 @@ pub fn convert_track_snapped(
   to: Convention,
   previous: Angles? = none,
 ) -> List<Sample> fails BadSample {
+  claim if succeeds { result.size == track.size }
+  claim if succeeds {
+    every i, sample in result {
+      identical(sample, convert_snapped(track[i], from, to, angles_before(i, result, previous)))
+    }
+  }
+
+  claim succeeds == converts_up_to(track.size, track, from, to, previous, snaps: true)
+  claim if fails bad {
+    is_first_refused(bad, track, from, to, previous, snaps: true)
+  }
+
   convert_each(track, from, to, previous, snaps: true)
 }
 
@@ -143,6 +170,18 @@ fn convert_each(
   previous: Angles?,
   snaps: Bool,
 ) -> List<Sample> fails BadSample {
+  claim if succeeds { result.size == track.size }
+  claim if succeeds {
+    every i, sample in result {
+      before = angles_before(i, result, previous)
+      can_convert(track[i], before)
+        and identical(sample, convert_one(track[i], from, to, before, snaps))
+    }
+  }
+
+  claim succeeds == converts_up_to(track.size, track, from, to, previous, snaps)
+  claim if fails bad { is_first_refused(bad, track, from, to, previous, snaps) }
+
   var samples = List<Sample>(), last = previous
   samples.reserve(track.size)
   for index, angles in track {
@@ -212,6 +251,22 @@ spec fn converts_up_to(
       can_convert(angles, reached(i, track, from, to, previous, snaps))
     }
   }
+}
+
+// Whether `bad` names the first sample that `convert` refuses, and its problem.
+spec fn is_first_refused(
+  bad: BadSample,
+  track: [Angles],
+  from: Convention,
+  to: Convention,
+  previous: Angles?,
+  snaps: Bool,
+) -> Bool {
+  before = reached(bad.index, track, from, to, previous, snaps)
+  0 <= bad.index < track.size
+    and converts_up_to(bad.index, track, from, to, previous, snaps)
+    and convert(track[bad.index], from, to, before) fails refusal
+    and refusal == bad.problem
 }
 
 spec fn can_convert(angles: Angles, previous: Angles?) -> Bool {
