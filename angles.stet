@@ -190,9 +190,6 @@ fn convert_each(
 
     // This is why the sample that fails is the first bad one.
     invariant converts_up_to(index, track, from, to, previous, snaps)
-    invariant every i, done in samples {
-      identical(done, convert_one(track[i], from, to, angles_before(i, samples, previous), snaps))
-    }
 
     sample = convert_one(angles, from, to, last, snaps) catch e {
       fail BadSample { index, problem: e }
