@@ -70,3 +70,60 @@ These follow the written rules, but could hurt a user.
    snap to 0°, -180° and -170°, and the half turn goes the other way. And zyx (25.00004°, 80°, 0°),
    (25.00004°, 90°, -4.99992°) ends with a third angle of -5°, which is 0.00008° from the unsnapped one.
    Rule 12 holds only for one sample, given the same previous one.
+
+## 2027-01-07, second review, at ca28bcd
+
+One new bug, again in saved data. The code hasn't changed, so the two above are still open.
+
+**Tried,** from a separate program that adds the package, mostly where the first review didn't look:
+- Old answers. 400,000 conversions, tracks, splits and clamps are bit for bit those from before snapping
+  (59b7fbe), and the 300,000 that need no `Joint` are those from before joints (f05f6cd). A development
+  build agrees too, as do 300 clamps and snapped triples that were computed as constants.
+- 300,000 poses on uneven joints, most with limits or swings at or near 180°, down to 1e-12 from it.
+  Those built within the limits were untouched. Every answer was within them and kept its sign, a twist
+  in range got no hit, and a quaternion and its negative were clamped alike.
+- Against 50-digit arithmetic: `from_quaternion` and `from_axis_angle` at lengths from 1e-323 to 1e308,
+  `times`, `rotate`, `angle_to` and `SwingTwist.of`. Also 3,300 clamped swings, with radii down to
+  1e-300, of which the worst was 5.6e-10 from the nearest allowed one.
+- Which angles snap, on 150,000 triples, against a search of every choice. In 41,000 of them the
+  tolerance didn't allow all. Every answer matched bit for bit.
+- Rule 8, on 100,000 poses clamped from 150° or more, with each part then moved by the full 5e-7.
+- Lock after saving as a quaternion, as an axis and an angle, and as wound angles, and after two saves.
+- Held keys, the edges of the refusals, the demo and `stet release`. A caller can't build or edit a
+  `Rotation` or `Limits` to get round the checks. A million uneven clamps take 2 s, or 0.4 s on a hinge.
+
+### Bug 3: lock is missed in an axis and an angle that were kept to six places, and the track jumps
+
+**Input.** A zyx climb at a yaw of 120°, with pitches of 80°, 90° and 100°, saved as an axis and an angle
+to six places. Load each key with `Rotation.from_axis_angle`. Convert the first with zyx's `to_angles`,
+and each of the others with `to_angles_near` and the answer before it.
+
+    (-0.602627, 0.347927, 0.718183), 2.355461
+    (-0.654654, 0.377964, 0.654654), 2.418858
+    (-0.700583, 0.404482, 0.587859), 2.487191
+
+**Right answer.** About (120°, 80°, 0°), (120°, 90°, 0°), (120°, 100°, 0°), with the middle one locked,
+as the same climb gives when it's saved as quaternions to six places. README.md says "A locked pose still
+counts as locked after it's been through 32-bit floats or six decimal places". It names no form, and
+neither of its exceptions applies: this is one save, and nothing is wound or locked in another convention.
+
+**What it did.** The middle sample is (60.00002°, 89.99994°, -60.00002°), and isn't locked. So the yaw and
+the roll each jump by 60° and back. Lock was missed in 1.7% of 60,000 locked poses saved this way, in
+orders with three different axes. None was missed in orders that repeat an axis, or in 32-bit floats.
+The saved pose is 1.06e-6 radians from lock, so a pitch of exactly 90° would be just beyond the tolerance.
+
+### For the owner to decide
+
+These follow the written rules, but could hurt a user. They're numbered on from the four above.
+
+5. **Should lock survive a second save?** zyx (1.745329, 1.570796, 0) is (100°, 90°, 0°) to six places,
+   and is locked. Export its quaternion to six places, as (0.454520, -0.541675, 0.454519, 0.541675), and
+   it comes back as (50°, 89.99992°, -50°), unlocked. In orders with three different axes, that happens to
+   27% of locked poses, or 3.9% if the angles were in 32-bit floats. README.md limits rule 8 to one save,
+   but doesn't say that of lock.
+6. **Should an untouched pose be written back with the same digits?** (0.292042, 0.048394, -0.947488,
+   0.120984) is scaled as it's loaded, so after a clamp with no hits it's saved with -0.947487. That
+   happens to 1.6% of six-place quaternions and 1.2% of 32-bit ones, so cleaning a good file changes it.
+7. **Should a held key repeat bit for bit without snapping?** The zyx track (0°, 30°, 30°), (0°, 0°, 0°),
+   (0°, 0°, 0°), converted to xyz, has a third angle of -0 and then 0. An exporter that compares bits or
+   text would keep both keys. No held key differed in any other way, and none at all with snapping.
