@@ -153,6 +153,27 @@ test "a knee that folds right back may still twist" {
   expect joint.clamp(bent((180.0, 0.0, 11.0))).hits == Hits { cone: true }
 }
 
+fn tilted_hinge(max_bend: F64) -> Joint {
+  rest = turn_in_degrees(z_axis, 45.0)
+  Joint.uneven(x_axis, y_axis, 0.0, max_bend.to_radians(), 0.0, 0.0, 0.0, 0.0, rest)
+}
+
+// That hinge, bent by 180 degrees and saved to six places.
+fn saved_fold() -> Rotation { quaternion([0.0, -0.382683, 0.92388, 0.0]) }
+
+test "a folded hinge that was saved to six places is untouched, and reads as folded" {
+  hinge = tilted_hinge(max_bend: 180.0)
+  expect hinge.clamp(saved_fold()) == Clamped { rotation: saved_fold(), hits: Hits {} }
+  expect hinge.read(saved_fold()) is some(Reading { bend, side, twist })
+    and [bend.abs() - pi, side, twist].all(error => error.to_degrees().abs() < 0.001)
+}
+
+test "a hinge that can't fold so far takes that pose to its max bend" {
+  clamped = tilted_hinge(max_bend: 140.0).clamp(saved_fold())
+  expect clamped.hits == Hits { cone: true }
+  expect to_six_places(clamped.rotation) == [0.315985, -0.359605, 0.868163, 0.130885]
+}
+
 test "a reversed axis that no twist can bring into the cone gets the least twist that's allowed" {
   (low, high, twist) = each((-10.0, 20.0, 0.0), (30.0, 60.0, 30.0), (200.0, 350.0, -10.0))
   joint = Joint.uneven(x_axis, y_axis, 0.0, pi / 2.0, 0.0, 0.0, low.to_radians(), high.to_radians())

@@ -306,6 +306,27 @@ test "a reversed axis hits only the cone, however it was recorded" (seed: u32) {
   }
 }
 
+test "a slanted axis that was reversed and saved to six places has no twist" {
+  axis = x_axis * 2.0 + y_axis * 3.0 + z_axis * 6.0
+  limits = Limits.new(axis, pi, (-10.0).to_radians(), 10.0.to_radians())
+  saved = Rotation.from_quaternion(0.0, 0.953998, -0.212, -0.212)
+  expect limits.clamp(saved) == Clamped { rotation: saved, hits: Hits {} }
+  expect SwingTwist.of(saved, axis).twist_angle == 0.0
+}
+
+test "an axis is reversed at 9e-6 short of a half turn, and keeps its twist at 1.1e-5 short" {
+  limits = Limits.new(x_axis, pi, (-10.0).to_radians(), 10.0.to_radians())
+  within = posed(x_axis, z_axis, pi - 9e-6, pi / 2.0)
+  expect limits.clamp(within) == Clamped { rotation: within, hits: Hits {} }
+  expect SwingTwist.of(within, x_axis).twist_angle == 0.0
+
+  outside = posed(x_axis, z_axis, pi - 1.1e-5, pi / 2.0)
+  clamped = limits.clamp(outside)
+  expect SwingTwist.of(outside, x_axis).twist_angle.is_near(pi / 2.0, 1e-9)
+  expect clamped.hits == Hits { max_twist: true }
+  expect clamped.rotation.angle_to(posed(x_axis, z_axis, pi - 1.1e-5, 10.0.to_radians())) < 1e-9
+}
+
 test "an axis that's all but reversed is swung back the shorter way" {
   // A whole turn more negates the quaternion.
   swing = pi - 4e-7 + each(0.0, tau)
