@@ -179,6 +179,11 @@ pub fn read_back_unwound(rotation: Rotation) -> List<Rotation> {
   copies
 }
 
+// Those, and what's read back from an axis and an angle.
+pub fn read_back_in_any_form(rotation: Rotation) -> List<Rotation> {
+  read_back_unwound(rotation) + Precision.all.map(precision => precision.keep_axis_angle(rotation))
+}
+
 pub type Precision = six_places | single_float
 
 pub fn Precision.keep(self, number: F64) -> F64 {
@@ -195,6 +200,13 @@ fn Precision.keep_quaternion(self, rotation: Rotation) -> Rotation {
     @keep(rotation.y),
     @keep(rotation.z),
   )
+}
+
+// The axis has a length of 1, and the angle is from 0 to 2 pi.
+fn Precision.keep_axis_angle(self, rotation: Rotation) -> Rotation {
+  vector = vec3(rotation.x, rotation.y, rotation.z)
+  (axis, angle) = (vector.normalize() else x_axis, 2.0 * vector.length().atan2(rotation.w))
+  Rotation.from_axis_angle(axis.map(part => @keep(part)), @keep(angle))
 }
 
 pub fn Precision.keep_angles(self, angles: Angles) -> Angles {

@@ -22,6 +22,9 @@ pub fn SwingTwist.of(rotation: Rotation, axis: Vector) -> SwingTwist fails Probl
     if axis.is_finite() { fails :zero_length } else { fails :not_finite }
   }
 
+  // So near a half turn, a twist could be nothing but what rounding made of it.
+  claim if succeeds and result.swing_angle >= pi - 1e-5 { result.twist_angle == 0.0 }
+
   split(rotation, unit_vector(axis), twist_if_reversed: 0.0)
 }
 

@@ -1,8 +1,8 @@
 import random
 import ./joint { Joint }
-import ./limits { Clamped, Hits }
+import ./limits { Clamped, Hits, Limits }
 import ./model { Matrix, arc, posed, random_axis, random_limits, random_perpendicular }
-import ./model { random_rotation, read_back_unwound, uniform }
+import ./model { random_rotation, read_back_in_any_form, read_back_unwound, uniform }
 
 // A slow model of a joint with an uneven cone. It uses none of the package's geometry.
 type Model {
@@ -164,6 +164,37 @@ test "a clamped pose is within its limits, even if it ends up with its axis reve
       clamped = joint.clamp(pose).rotation
       stored = Rotation.from_quaternion(clamped.w, clamped.x, clamped.y, clamped.z)
       expect joint.clamp(stored) == Clamped { rotation: clamped, hits: Hits {} }
+    }
+  }
+}
+
+test "on any joint, a swing of 180 degrees is still reversed after one save" (seed: u32) {
+  var rng = random.new(seed)
+  (joint, model) = random_joint(edit rng)
+  [low, high] = model.twists
+  round = Joint.round(Limits.new(model.axis, 1.0, low, high), model.rest)
+  pose = model.pose(random_direction(edit rng) * pi, uniform(edit rng, -pi, pi))
+  for saved in read_back_in_any_form(pose) {
+    hits = joint.clamp(saved).hits
+    expect not hits.min_twist and not hits.max_twist
+    expect round.clamp(saved).hits == Hits { cone: true }
+    expect joint.read(saved)?.twist == 0.0
+    expect SwingTwist.of(model.rest.inverse().times(saved), model.axis).twist_angle == 0.0
+  }
+}
+
+test "a joint that's folded right back, as it may be, is untouched after one save" (seed: u32) {
+  var rng = random.new(seed)
+  (joint, model) = random_joint(edit rng)
+  [low, high] = model.twists
+  round = Joint.round(Limits.new(model.axis, pi, low, high), model.rest)
+  ends = model.bends.map(bend => vec2(bend, 0.0)) + model.sides.map(side => vec2(0.0, side))
+  for swing in ends.filter(end => end.length() == pi) {
+    for twist in [low, uniform(edit rng, low, high), high] {
+      for saved in read_back_in_any_form(model.pose(swing, twist)) {
+        expect joint.clamp(saved) == Clamped { rotation: saved, hits: Hits {} }
+        expect round.clamp(saved) == Clamped { rotation: saved, hits: Hits {} }
+      }
     }
   }
 }
