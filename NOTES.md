@@ -27,6 +27,10 @@
     to within 1e-9 radians, from the short or the long reading, whichever is nearer.
 11. Clamping a swing never changes a twist that's in range.
 12. Snapping never moves an angle by more than 0.00005°, and never changes whether lock is reported.
+13. On any joint, my axis counts as reversed just when the swing is within 1e-5 radians of 180°, in
+    clamping, reading and splitting alike. A swing of 180° still counts after one save in 32-bit floats or
+    to six places: as a quaternion, as an axis and an angle, or as radians in the standard ranges of any
+    convention.
 
 ## Other rules that a user would notice
 - The nearest triple is the one with the least sum of the squared changes in its three angles. At
@@ -50,8 +54,8 @@
 - At gimbal lock, snapping gives a previous first angle of -0 as 0, which is the same value.
 - A round cone is centered on the twist axis.
 - A twist range may cross a half turn, as 150° to 210° does. One that spans a whole turn is never hit.
-- If the swing reverses the axis, to within `lock_margin`, any twist would fit. In clamping, such a pose
-  is within the limits if any allowed twist puts its swing in the cone. Otherwise it takes the allowed
-  twist that's nearest to 0, so only the cone can be hit.
+- Any twist would fit a reversed axis, so it has none of its own for rule 11 to keep. In clamping, such a
+  pose is within the limits if any allowed twist puts its swing in the cone. Otherwise it takes the
+  allowed twist that's nearest to 0, so only the cone can be hit.
 - `SwingTwist.of` and `read` give a reversed axis a twist of 0, so a reading never depends on the limits.
 - `bad_cone`'s message gives the range of a round cone, of a max bend or side, and of a min one.

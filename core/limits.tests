@@ -130,7 +130,8 @@ test "what was clamped is within its limits, even if its axis was all but revers
   for _ in 0..20 {
     limits = random_limits(edit rng)
     hinge = random_perpendicular(edit rng, limits.axis)
-    for swing in [0.0, limits.cone + 1e-5, pi * rng.float(), pi - 9.01e-7, pi - 9e-7, pi] {
+    swings = [0.0, limits.cone + 1e-5, pi * rng.float(), pi - 1.001e-5, pi - 1e-5, pi - 9e-7, pi]
+    for swing in swings {
       for twist in [uniform(edit rng, -pi, pi), limits.min_twist - 1e-5, limits.max_twist + 1e-5] {
         Clamped { rotation, hits } = limits.clamp(posed(limits.axis, hinge, swing, twist))
         expect limits.contains(rotation)

@@ -80,7 +80,7 @@ pub fn Matrix.distance_from_lock(self, convention: Convention) -> F64 {
 pub fn Matrix.swing_and_twist(self, axis: Vector) -> (F64, F64?) {
   tip = @apply(axis)
   swing = axis.cross(tip).length().atan2(axis.dot(tip))
-  if swing >= pi - 9e-7 { return (swing, none) }
+  if swing >= pi - 1e-5 { return (swing, none) }
   side = axis.cross(if axis.x.abs() < 0.5 { x_axis } else { y_axis })
   twisted = turned(@apply(side), axis.cross(tip).normalize_or_zero(), -swing)
   (swing, side.cross(twisted).dot(axis).atan2(side.dot(twisted)))
@@ -130,7 +130,17 @@ pub fn posed(axis: Vector, hinge: Vector, swing: F64, twist: F64) -> Rotation {
 
 // The ends of each range, and a twist range of no width, come up often.
 pub fn random_limits(edit rng: random.Rng) -> Limits {
-  cones = [0.0, 1e-9, pi - 9e-7, pi - 1e-7, pi, uniform(edit rng, 0.0, pi), rng.float()]
+  cones = [
+    0.0,
+    1e-9,
+    pi - 1.001e-5,
+    pi - 9.99e-6,
+    pi - 9e-7,
+    pi - 1e-7,
+    pi,
+    uniform(edit rng, 0.0, pi),
+    rng.float(),
+  ]
   low = [-tau, -pi, 0.0, uniform(edit rng, -tau, tau), -rng.float()][rng.below(5)]
   high = [low, tau, uniform(edit rng, low, tau), min(low + rng.float(), tau)][rng.below(4)]
   Limits.new(random_axis(edit rng), cones[rng.below(cones.size)], low, high)

@@ -1,9 +1,13 @@
 // Splits a rotation into a twist about an axis, such as a bone, and a swing of that axis.
 
 import math { pi }
-import ./euler { lock_margin, wind_near }
+import ./euler { wind_near }
 import ./problem { Problem }
 import ./rotation { Rotation, Vector, about, has_direction, unit_vector }
+
+// An axis counts as reversed when its swing is within this many radians of pi. One save in F32s or
+// to six places turns a pose by less than 3e-6, which there could give it any twist at all.
+const reversal_margin = 1e-5
 
 // The rotation is `swing.times(twist)`. It twists about the axis, and then swings the axis to where
 // it ends up by the shortest way.
@@ -15,7 +19,7 @@ pub data SwingTwist {
 }
 
 // Splits a rotation about an axis of any length but zero. If the axis ends up reversed, to within
-// `lock_margin`, then every way there is as short and any twist would do, so the twist is 0.
+// 1e-5 radians, then every way there is as short and any twist would do, so the twist is 0.
 pub fn SwingTwist.of(rotation: Rotation, axis: Vector) -> SwingTwist fails Problem {
   claim succeeds == has_direction(axis)
   claim if fails {
@@ -39,7 +43,7 @@ internal fn split(rotation: Rotation, axis: Vector, twist_if_reversed: F64) -> S
   SwingTwist { swing, twist, swing_angle, twist_angle: wind_near(twist_angle, 0.0) }
 }
 
-internal fn reverses_axis(swing_angle: F64) -> Bool { swing_angle >= pi - lock_margin }
+internal fn reverses_axis(swing_angle: F64) -> Bool { swing_angle >= pi - reversal_margin }
 
 // Returns the unit vector about which the swing turns by `swing_angle`, or zero if there's no
 // swing.

@@ -30,7 +30,8 @@ test "a twist just short of a half turn keeps its sign" {
 }
 
 test "a reversed axis has no twist" {
-  (short_by, twist) = each((0.0, 0.0), (8.9e-7, 0.0), (9.1e-7, 1.0))
+  (short_by, twist) =
+    each((0.0, 0.0), (8.9e-7, 0.0), (9.1e-7, 0.0), (9.99e-6, 0.0), (1.001e-5, 1.0))
   rotation = posed(z_axis, x_axis, pi - short_by, 1.0)
   parts = SwingTwist.of(rotation, z_axis)
   expect parts.twist_angle.is_near(twist, 1e-9) and parts.swing_angle.is_near(pi - short_by, 1e-14)

@@ -146,7 +146,7 @@ test "a pose that's within its limits, or exactly at them, comes back untouched"
     [low, high] = model.twists
 
     // Where the edge is at pi, these are on both sides of the margin for a reversed axis.
-    for share in [0.0, rng.float(), 1.0 - 3e-7, 1.0 - 9e-7 / pi, 1.0 - 2e-7, 1.0] {
+    for share in [0.0, rng.float(), 1.0 - 4e-6, 1.0 - 1e-5 / pi, 1.0 - 3e-6, 1.0 - 2e-7, 1.0] {
       for twist in [low, uniform(edit rng, low, high), high] {
         pose = model.pose(model.random_edge(edit rng) * share, twist)
         expect joint.clamp(pose) == Clamped { rotation: pose, hits: Hits {} }
@@ -159,7 +159,7 @@ test "a clamped pose is within its limits, even if it ends up with its axis reve
   var rng = random.new(seed)
   for _ in 0..10 {
     (joint, model) = random_joint(edit rng)
-    for angle in [pi * rng.float(), 3.0, pi - 9.01e-7, pi - 9e-7, pi] {
+    for angle in [pi * rng.float(), 3.0, pi - 1.001e-5, pi - 1e-5, pi - 9e-7, pi] {
       pose = model.pose(random_direction(edit rng) * angle, uniform(edit rng, -pi, pi))
       clamped = joint.clamp(pose).rotation
       stored = Rotation.from_quaternion(clamped.w, clamped.x, clamped.y, clamped.z)
