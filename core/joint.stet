@@ -91,10 +91,7 @@ spec fn are_parallel(first: Vector, second: Vector) -> Bool {
 }
 
 // Whether a pose is within the limits, give or take `limit_slack`.
-pub fn Joint.contains(self, pose: Rotation) -> Bool {
-  parts = @measure(pose)
-  @allows_swing(parts) and @min_twist - limit_slack <= parts.twist_angle <= @max_twist + limit_slack
-}
+pub fn Joint.contains(self, pose: Rotation) -> Bool { @allows(@measure(pose)) }
 
 // Returns a pose that's within the limits as it is. Otherwise the swing goes to the nearest allowed
 // one, and the twist goes to whichever end of its range is nearer around the circle. Clamping one
@@ -158,6 +155,10 @@ pub proof fn quaternion_is_untouched(joint: Joint, w: F64, x: F64, y: F64, z: F6
   claim if joint.contains(given) { identical((back.w, back.x, back.y, back.z), (w, x, y, z)) }
 }
 
+fn Joint.allows(self, parts: SwingTwist) -> Bool {
+  @allows_swing(parts) and @min_twist - limit_slack <= parts.twist_angle <= @max_twist + limit_slack
+}
+
 fn Joint.allows_swing(self, parts: SwingTwist) -> Bool {
   match @cone {
     :round(angle) => parts.swing_angle <= angle + limit_slack
@@ -190,14 +191,16 @@ internal fn Joint.measure(self, pose: Rotation) -> SwingTwist {
     if @allows_swing(other) { return other }
   }
 
-  parts
+  // Those miss a pose that needs the slack in both its twist and its swing.
+  as_given = @split(turn, twist_if_reversed: none)
+  if @allows(as_given) { as_given } else { parts }
 }
 
 // Splits a turn, with its twist angle wound to be comparable with the limits. A reversed axis gets
-// the allowed twist that's nearest to the one given.
-fn Joint.split(self, turn: Rotation, twist_if_reversed: F64) -> SwingTwist {
+// the allowed twist that's nearest to the one given, if one is.
+fn Joint.split(self, turn: Rotation, twist_if_reversed: F64?) -> SwingTwist {
   middle = (@min_twist + @max_twist) / 2.0
-  allowed = wind_near(twist_if_reversed, middle).clamp(@min_twist, @max_twist)
+  allowed = twist_if_reversed.map(twist => wind_near(twist, middle).clamp(@min_twist, @max_twist))
   parts = swing_twist.split(turn, @axis, twist_if_reversed: allowed)
   SwingTwist { ..parts, twist_angle: wind_near(parts.twist_angle, middle) }
 }

@@ -153,6 +153,13 @@ test "a knee that folds right back may still twist" {
   expect joint.clamp(bent((180.0, 0.0, 11.0))).hits == Hits { cone: true }
 }
 
+// Read the long way round, this swing is 7e-6 beyond the min bend.
+test "a reversed pose whose swing and twist are both within the slack is untouched" {
+  joint = Joint.uneven(x_axis, y_axis, -pi, pi - 1.8e-5, -2.8, 0.0, 0.0, 1.0)
+  pose = posed(x_axis, y_axis, pi - 7e-6, 1.0 + 7e-6)
+  expect joint.clamp(pose) == Clamped { rotation: pose, hits: Hits {} }
+}
+
 fn tilted_hinge(max_bend: F64) -> Joint {
   rest = turn_in_degrees(z_axis, 45.0)
   Joint.uneven(x_axis, y_axis, 0.0, max_bend.to_radians(), 0.0, 0.0, 0.0, 0.0, rest)

@@ -32,12 +32,16 @@ pub fn SwingTwist.of(rotation: Rotation, axis: Vector) -> SwingTwist fails Probl
   split(rotation, unit_vector(axis), twist_if_reversed: 0.0)
 }
 
-// The axis has to have a length of 1.
-internal fn split(rotation: Rotation, axis: Vector, twist_if_reversed: F64) -> SwingTwist {
+// The axis has to have a length of 1. If `twist_if_reversed` is none, a reversed axis is split as
+// any other is.
+internal fn split(rotation: Rotation, axis: Vector, twist_if_reversed: F64?) -> SwingTwist {
   along = rotation.vector_part().dot(axis)
   swing_angle = 2.0 * across(rotation, axis).length().atan2(rotation.w.hypot(along))
-  is_reversed = reverses_axis(swing_angle)
-  twist_angle = if is_reversed { twist_if_reversed } else { 2.0 * along.atan2(rotation.w) }
+  twist_angle = match twist_if_reversed {
+    some(chosen) if reverses_axis(swing_angle) => chosen
+    else => 2.0 * along.atan2(rotation.w)
+  }
+
   twist = about(axis, twist_angle)
   swing = rotation.times(twist.inverse())
   SwingTwist { swing, twist, swing_angle, twist_angle: wind_near(twist_angle, 0.0) }

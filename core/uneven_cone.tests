@@ -155,6 +155,22 @@ test "a pose that's within its limits, or exactly at them, comes back untouched"
   }
 }
 
+test "so does a reversed one that the slow model finds within the slack" (seed: u32) {
+  var rng = random.new(seed)
+  for _ in 0..20 {
+    (joint, model) = random_joint(edit rng, widest: pi - 1e-5 * rng.float())
+    [low, high] = model.twists
+    aside = random_direction(edit rng) * [0.0, 1e-5, 1e-2 * rng.float()][rng.below(3)]
+    direction = (model.random_edge(edit rng) + aside).normalize() else continue
+    swing = direction * (pi - 1e-5 * rng.float())
+    if (model.tip(swing) - model.tip(model.nearest_swing(swing))).length() > 9.999e-6 { continue }
+    for twist in [low - 9.9e-6, uniform(edit rng, low, high), high + 9.9e-6] {
+      pose = model.pose(swing, twist)
+      expect joint.clamp(pose) == Clamped { rotation: pose, hits: Hits {} }
+    }
+  }
+}
+
 test "a clamped pose is within its limits, even if it ends up with its axis reversed" (seed: u32) {
   var rng = random.new(seed)
   for _ in 0..10 {
