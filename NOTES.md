@@ -13,7 +13,8 @@
 ## Rules that must always hold
 1. My converted angles describe the rotation that I gave, within the tolerance, even at gimbal lock.
 2. My angles don't jump when they needn't: I get the equivalent triple nearest the previous sample.
-3. At gimbal lock I'm told so, and my first angle keeps its previous value.
+3. At gimbal lock I'm told so, and my first angle keeps its previous value. A pose is locked just when
+   it's within the lock margin as I give it.
 4. My converted track has exactly one sample for each one that I gave, in the same order.
 5. On any joint, a pose within my limits, or up to 1e-5 radians over them, comes back bit for bit, with
    no hits. A swing is over by as much as clamping it would turn the twist axis.
@@ -31,6 +32,7 @@
     clamping, reading and splitting alike. A swing of 180° still counts after one save in 32-bit floats or
     to six places: as a quaternion, as an axis and an angle, or as radians in the standard ranges of any
     convention.
+14. Lock survives every save that README.md says it does, in every convention.
 
 ## Other rules that a user would notice
 - The nearest triple is the one with the least sum of the squared changes in its three angles. At

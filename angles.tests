@@ -1,5 +1,6 @@
 import math { pi }
 import random
+import vectors { vec3 }
 import ./core/model { Matrix, Precision, all_conventions, locked_seconds, random_angles, uniform }
 
 const aircraft = Convention { order: :zyx }
@@ -129,6 +130,42 @@ test "a climb that was recorded to six decimal places keeps its yaw through the 
     expect largest_change(sample.angles, expected) < 1e-5
     expect sample.is_locked == (i == 1)
   }
+}
+
+// Returns a sample's degrees to five places, and whether it's locked.
+fn rounded(sample: Sample) -> (F64, F64, F64, Bool) {
+  (first, second, third) = sample.angles.to_degrees()
+  (first.round_to(5), second.round_to(5), third.round_to(5), sample.is_locked)
+}
+
+test "in 32-bit floats, that climb keeps its lock unless its angles are wound too far" {
+  (first, expected) = each(
+    (-1.5707963705062866, (120.0, 90.0, 0.0, true)),
+    (17.278759002685547, (60.0, 90.00006, -60.0, false)),
+  )
+
+  saved = Angles { first, second: -0.5235987901687622, third: -first }
+  previous = Angles.from_degrees(120.0, 80.0, 0.0)
+  expect rounded(convert(saved, Convention { order: :xyz }, aircraft, previous)) == expected
+}
+
+test "to six places, it keeps its lock as a quaternion, and loses it as an axis and an angle" {
+  previous = Angles.from_degrees(120.0, 80.0, 0.0)
+  quaternion = Rotation.from_quaternion(0.353553, -0.612372, 0.353553, 0.612372)
+  sample = aircraft.to_angles_near(quaternion, previous)
+  expect sample.is_locked
+  expect largest_change(sample.angles, Angles.from_degrees(120.0, 90.0, 0.0)) < 1e-6
+  turn = Rotation.from_axis_angle(vec3(-0.654654, 0.377964, 0.654654), 2.418858)
+  expect rounded(aircraft.to_angles_near(turn, previous)) == (60.00002, 89.99994, -60.00002, false)
+}
+
+test "a pose is locked at 8e-7 from the vertical, and isn't at 1e-6" {
+  (short_by, expected) =
+    each((8e-7, (25.0, 90.0, -5.0, true)), (1e-6, (40.0, 89.99994, 10.0, false)))
+
+  given = Angles { ..Angles.from_degrees(40.0, 0.0, 10.0), second: pi / 2.0 - short_by }
+  previous = Angles.from_degrees(25.0, 80.0, 0.0)
+  expect rounded(convert(given, aircraft, aircraft, previous)) == expected
 }
 
 test "a track may be converted in pieces" (seed: u32) {

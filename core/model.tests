@@ -203,7 +203,7 @@ pub fn Precision.keep(self, number: F64) -> F64 {
   }
 }
 
-fn Precision.keep_quaternion(self, rotation: Rotation) -> Rotation {
+pub fn Precision.keep_quaternion(self, rotation: Rotation) -> Rotation {
   Rotation.from_quaternion(
     @keep(rotation.w),
     @keep(rotation.x),
@@ -213,7 +213,7 @@ fn Precision.keep_quaternion(self, rotation: Rotation) -> Rotation {
 }
 
 // The axis has a length of 1, and the angle is from 0 to 2 pi.
-fn Precision.keep_axis_angle(self, rotation: Rotation) -> Rotation {
+pub fn Precision.keep_axis_angle(self, rotation: Rotation) -> Rotation {
   vector = vec3(rotation.x, rotation.y, rotation.z)
   (axis, angle) = (vector.normalize() else x_axis, 2.0 * vector.length().atan2(rotation.w))
   Rotation.from_axis_angle(axis.map(part => @keep(part)), @keep(angle))
@@ -221,6 +221,11 @@ fn Precision.keep_axis_angle(self, rotation: Rotation) -> Rotation {
 
 pub fn Precision.keep_angles(self, angles: Angles) -> Angles {
   Angles { first: @keep(angles.first), second: @keep(angles.second), third: @keep(angles.third) }
+}
+
+pub fn Precision.keep_degrees(self, angles: Angles) -> Angles {
+  (first, second, third) = angles.to_degrees()
+  Angles.from_degrees(@keep(first), @keep(second), @keep(third))
 }
 
 fn random_quarter_turns(edit rng: random.Rng) -> F64 { F64(rng.below(9) - 4) * pi / 2.0 }

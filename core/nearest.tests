@@ -1,6 +1,6 @@
 import random
 import ./model { Matrix, all_conventions, locked_seconds, random_angles, random_rotation }
-import ./model { random_whole_degrees, read_back }
+import ./model { Precision, random_whole_degrees, read_back, uniform }
 
 fn distance(a: Angles, b: Angles) -> F64 {
   (a.first - b.first).hypot(a.second - b.second).hypot(a.third - b.third)
@@ -61,7 +61,7 @@ test "at lock the first angle is kept, and the others are the nearest that fit" 
   }
 }
 
-test "a locked pose keeps its first angle, however it was recorded" (
+test "a locked pose keeps its first angle after a save, as a quaternion or as angles" (
   seed: u32,
   convention: Convention,
 ) {
@@ -74,6 +74,98 @@ test "a locked pose keeps its first angle, however it was recorded" (
       Sample { angles, is_locked } = convention.to_angles_near(rotation, pose)
       expect is_locked and angles.first == first and distance(angles, pose) < 2e-6
       expect Matrix.of_angles(convention, angles).gap(Matrix.of(rotation)) < 1e-6
+    }
+  }
+}
+
+// Right angles are the hardest to save, since they put a pose at lock in other conventions too.
+fn random_locked_pose(edit rng: random.Rng, convention: Convention) -> Angles {
+  (low, high) = locked_seconds(convention.order)
+  step = [45.0, 1.0, rng.float()][rng.below(3)]
+  (first, third) = (step * F64(rng.below(360) - 180), step * F64(rng.below(360) - 180))
+  second = [low, high][rng.below(2)]
+  Angles { first: (first % 360.0).to_radians(), second, third: (third % 360.0).to_radians() }
+}
+
+// Returns one of a rotation's triples that has no angle beyond `limit`.
+fn wound_within(
+  edit rng: random.Rng,
+  limit: F64,
+  convention: Convention,
+  rotation: Rotation,
+) -> Sample {
+  near = List.filled_by(3, _ => {
+    [-1.0, 1.0, F64(rng.below(9) - 4) / 4.0, uniform(edit rng, -1.0, 1.0)][rng.below(4)]
+      * (limit - pi)
+  })
+
+  convention.to_angles_near(rotation, Angles { first: near[0], second: near[1], third: near[2] })
+}
+
+// Returns what's read back from each save that README.md says lock survives.
+fn promised_saves(edit rng: random.Rng, convention: Convention, pose: Angles) -> List<Rotation> {
+  (single, six) = (Precision.single_float, Precision.six_places)
+  rotation = convention.to_rotation(pose)
+  var saves: List<Rotation> = [
+    single.keep_quaternion(rotation),
+    six.keep_quaternion(rotation),
+    single.keep_axis_angle(rotation),
+  ]
+  if convention.order.repeats_an_axis() { saves.push(six.keep_axis_angle(rotation)) }
+
+  far = wound_within(edit rng, max_previous_angle, convention, rotation).angles
+  near = wound_within(edit rng, tau, convention, rotation).angles
+  saves.push(convention.to_rotation(six.keep_angles(far)))
+  saves.push(convention.to_rotation(single.keep_angles(Angles { ..far, second: near.second })))
+
+  for source in all_conventions() {
+    one_turn = wound_within(edit rng, tau, source, rotation).angles
+    any_turns = wound_within(edit rng, max_previous_angle, source, rotation).angles
+    var four_turns = wound_within(edit rng, 4.0 * tau, source, rotation)
+    if four_turns.is_locked {
+      four_turns = source.to_angles_near(rotation, Angles { ..four_turns.angles, first: 0.0 })
+    }
+
+    kept = [
+      single.keep_angles(one_turn),
+      single.keep_degrees(one_turn),
+      six.keep_angles(four_turns.angles),
+      six.keep_angles(source.to_angles(rotation).angles),
+      six.keep_degrees(any_turns),
+    ]
+
+    saves += kept.map(angles => source.to_rotation(angles))
+  }
+
+  saves
+}
+
+test "lock survives every save that the README lists, in every convention" (seed: u32) {
+  var rng = random.new(seed)
+  convention = each(all_conventions())
+  pose = random_locked_pose(edit rng, convention)
+  for saved in promised_saves(edit rng, convention, pose) {
+    Sample { angles, is_locked } = convention.to_angles_near(saved, pose)
+    expect is_locked and angles.first == pose.first
+  }
+}
+
+test "after other saves, a pose is locked just when it's still within the margin" (
+  seed: u32,
+  source: Convention,
+  precision: Precision,
+) {
+  var rng = random.new(seed)
+  for convention in all_conventions() {
+    pose = random_locked_pose(edit rng, convention)
+    rotation = convention.to_rotation(pose)
+    wound = wound_within(edit rng, 10.0 * tau, source, rotation).angles
+    once = source.to_rotation(precision.keep_angles(wound))
+    twice = Precision.six_places.keep_quaternion(once)
+    for saved in [precision.keep_axis_angle(rotation), once, twice] {
+      Sample { angles, is_locked } = convention.to_angles_near(saved, pose)
+      expect is_locked == (Matrix.of(saved).distance_from_lock(convention) < 9e-7)
+      expect Matrix.of_angles(convention, angles).gap(Matrix.of(saved)) < 1e-6
     }
   }
 }

@@ -5,10 +5,10 @@ part of euler
 // Converted angles describe a rotation that's within this many radians of the one given.
 pub const tolerance = 1e-6
 
-// Two axes count as lined up when they're within this many radians of it. That covers a pose that
-// was kept in F32s or printed to six places, even in another convention, where the errors of two
-// right angles can add up to 7e-7. Treating the axes as exactly lined up costs at most this much of
-// the tolerance, and the rest is left for rounding, which is under 5e-8 at `max_previous_angle`.
+// Two axes count as lined up when they're within this many radians of it. That covers the saves
+// that README.md lists, which move a pose up to 8.5e-7 from lock, but not every save. Treating the
+// axes as exactly lined up costs at most this much of the tolerance, and the rest is left for
+// rounding, which is under 5e-8 at `max_previous_angle`.
 pub const lock_margin = 9e-7
 
 // Converted angles. At gimbal lock the first and third axes line up, so the rotation only
