@@ -1,15 +1,5 @@
 # Notes
 
-## Open questions
-- **May snapping go beyond the tolerance?** 0.00005° is 8.7e-7 radians, so snapping two or three angles,
-  or one at gimbal lock, can take a triple more than 1e-6 from the rotation. zyx (10.00004°, 20.00004°,
-  30.00004°) would end up 1.06e-6 away. The ticket doesn't name rule 1, so it holds: there, only as many
-  angles snap as the tolerance allows. Snapping them all would need a tolerance of 3e-6.
-- **May it move the first angle at gimbal lock?** After a previous sample that starts with 25.00002°,
-  the ticket would give 25°, and rule 3 gives 25.00002°. The ticket doesn't name that rule, so it holds.
-- **May the option be a parameter?** A program that stores `convert` or `convert_track` in a variable
-  would stop building if either gained one, even with a default. So the option is a second pair of calls.
-
 ## Rules that must always hold
 1. My converted angles describe the rotation that I gave, within the tolerance, even at gimbal lock.
 2. My angles don't jump when they needn't: I get the equivalent triple nearest the previous sample.
@@ -27,7 +17,9 @@
 10. A clamped swing is the nearest allowed one. In an uneven cone, that's in the plane of bend and side,
     to within 1e-9 radians, from the short or the long reading, whichever is nearer.
 11. Clamping a swing never changes a twist that's in range.
-12. Snapping never moves an angle by more than 0.00005°, and never changes whether lock is reported.
+12. Snapping never moves an angle by more than 0.00005°, and never changes whether lock is reported. That
+    bound is for one sample, given the same previous one. A whole snapped track may differ by more from an
+    unsnapped one.
 13. On any joint, my axis counts as reversed just when the swing is within 1e-5 radians of 180°, in
     clamping, reading and splitting alike. A swing of 180° still counts after one save in 32-bit floats or
     to six places: as a quaternion, as an axis and an angle, or as radians in the standard ranges of any
@@ -54,6 +46,9 @@
   stays as it is, even if `to_degrees` rounds it back to within that.
 - If the tolerance allows a choice of as many angles to snap, the earlier ones are snapped.
 - At gimbal lock, snapping gives a previous first angle of -0 as 0, which is the same value.
+- Without snapping, an angle of 0 may come back as -0, so a held key can give -0 and then 0.
+- Snapping is a second pair of calls, and not a parameter, so a program may keep `convert` or
+  `convert_track` in a variable.
 - A round cone is centered on the twist axis.
 - A twist range may cross a half turn, as 150° to 210° does. One that spans a whole turn is never hit.
 - Any twist would fit a reversed axis, so it has none of its own for rule 11 to keep. In clamping, such a

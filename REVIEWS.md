@@ -127,3 +127,8 @@ These follow the written rules, but could hurt a user. They're numbered on from 
 7. **Should a held key repeat bit for bit without snapping?** The zyx track (0°, 30°, 30°), (0°, 0°, 0°),
    (0°, 0°, 0°), converted to xyz, has a third angle of -0 and then 0. An exporter that compares bits or
    text would keep both keys. No held key differed in any other way, and none at all with snapping.
+
+## Since those reviews
+
+Bug 2 is fixed. The answers in bugs 1 and 3 stay, and README.md now lists the saves that lock survives.
+The owner settled all seven questions as the program had them.

@@ -371,6 +371,15 @@ test "a level camera that was saved to six places comes back with one pitch and 
     == keys.map(bits)
 }
 
+test "the steeper its pitch, the fewer of its keys come back, as the README says" {
+  (pitch, count) = each((27.0, 360), (45.0, 332), (60.0, 258), (80.0, 79))
+  xyz = Convention { order: :xyz }
+  keys = List.filled_by(360, yaw => Angles.from_degrees(F64(yaw), pitch, 0.0))
+  saved = keys.map(key => Precision.six_places.keep_angles(convert(key, aircraft, xyz).angles))
+  samples = convert_track_snapped(saved, xyz, aircraft)
+  expect samples.count(sample => keys.has(sample.angles)) == count
+}
+
 test "a snapped track enters lock with the first angle that it gave for the sample before" {
   track = [Angles.from_degrees(25.00002, 80.0, 0.0), Angles.from_degrees(40.0, 90.0, 10.0)]
   expect convert_track_snapped(track, aircraft, aircraft)[1]

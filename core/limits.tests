@@ -57,6 +57,12 @@ test "a shoulder at its limits has no hits once it's been saved to six places" {
   expect shoulder().contains(saved)
 }
 
+test "an untouched pose was still scaled as it was loaded, which can change a last digit" {
+  loaded = Rotation.from_quaternion(0.292042, 0.048394, -0.947488, 0.120984)
+  Clamped { rotation, hits } = Limits.new(x_axis, pi, -pi, pi).clamp(loaded)
+  expect not hits.any() and rotation.y.round_to(6) == -0.947487
+}
+
 test "a shoulder that's 9e-6 over is untouched, and one that's 1.1e-5 over goes to the limit" {
   (axis, degrees, hits) =
     each((z_axis, 60.0, Hits { cone: true }), (-x_axis, 20.0, Hits { min_twist: true }))
