@@ -386,6 +386,42 @@ test "a snapped track enters lock with the first angle that it gave for the samp
     == Sample { angles: Angles.from_degrees(25.0, 90.0, -5.0), is_locked: true }
 }
 
+test "at a step of about 180 degrees, a snapped track may turn the other way" {
+  yaws = [0.00002, 180.00001, 190.0]
+  track = yaws.map(yaw => Angles.from_degrees(yaw, 20.0, 0.0))
+  expect convert_track(track, aircraft, aircraft).map(rounded)
+    == yaws.map(yaw => (yaw, 20.0, 0.0, false))
+  expect convert_track_snapped(track, aircraft, aircraft).map(sample => sample.angles)
+    == [0.0, -180.0, -170.0].map(yaw => Angles.from_degrees(yaw, 20.0, 0.0))
+}
+
+test "a track never looks ahead at lock, snapped or not" {
+  zxz = Convention { order: :zxz }
+  track = [(0.0, 0.0), (120.0, 0.0), (120.0, 1.0)].map(((a, b)) => Angles.from_degrees(a, b, 0.0))
+  expected = [(0.0, 0.0, 0.0, true), (0.0, 0.0, 120.0, true), (-60.0, -1.0, 180.0, false)]
+  expect convert_track(track, zxz, zxz).map(rounded) == expected
+  expect convert_track_snapped(track, zxz, zxz).map(rounded) == expected
+}
+
+test "a track's last sample may wind beyond the largest previous angle, snapped or not" {
+  firsts = [99_999_998.5, 99_999_999.5, 100_000_000.5]
+  spin = firsts.map(first => Angles { first, second: 0.0, third: 0.0 })
+  plain = convert_track(spin, aircraft, aircraft, spin[0])
+  snapped = convert_track_snapped(spin, aircraft, aircraft, spin[0])
+  expect plain.map(sample => sample.angles.first) == firsts
+  expect snapped.map(sample => sample.angles.first) == firsts
+}
+
+test "a bad previous sample fails a snapped track's first sample, and isn't read if there's none" {
+  rest = Angles { first: 0.0, second: 0.0, third: 0.0 }
+  previous = Angles { ..rest, first: 2e8 }
+  expect convert_track_snapped([], aircraft, aircraft, previous).is_empty()
+  expect convert_track_snapped([rest], aircraft, aircraft, previous) fails BadSample {
+    index: 0,
+    problem: :wound_too_far,
+  }
+}
+
 test "each sample of a snapped track follows on from the snapped one before it" (
   seed: u32,
   from: Convention,

@@ -64,6 +64,12 @@ fn to_six_places(rotation: Rotation) -> List<F64> {
   parts_of(rotation).map(part => part.round_to(6))
 }
 
+// Returns a pose's bend, side and twist, to three places.
+fn read_in_degrees(joint: Joint, pose: Rotation) -> List<F64> {
+  Reading { bend, side, twist } = joint.read(pose) else panic("the cone should be uneven")
+  [bend, side, twist].map(angle => angle.to_degrees().round_to(3))
+}
+
 test "a knee or a wrist that's within its limits is untouched" {
   (joint, pose) = each(
     (knee(), bent((90.0, 0.0, 0.0))),
@@ -126,6 +132,33 @@ test "a clamped knee is a whole pose, with the sign of the one given" {
   clamped = knee(rest: turn_in_degrees(z_axis, rest)).clamp(quaternion(given))
   expect clamped.hits == Hits { cone: true }
   expect to_six_places(clamped.rotation) == expected
+}
+
+test "a knee that never straightens is read and clamped from its least bend" {
+  (bend, from_rest, expected) = each(
+    (5.0, -5.0, [0.704416, -0.061628, 0.061628, 0.704416]),
+    (150.0, 140.0, [0.241845, -0.664463, 0.664463, 0.241845]),
+  )
+
+  straight = turn_in_degrees(z_axis, 90.0)
+  rest = straight.times(turn_in_degrees(y_axis, 10.0))
+  joint = Joint.uneven(x_axis, y_axis, 0.0, 130.0.to_radians(), 0.0, 0.0, 0.0, 0.0, rest)
+  pose = straight.times(turn_in_degrees(y_axis, bend))
+  expect read_in_degrees(joint, pose) == [from_rest, 0.0, 0.0]
+  expect joint.clamp(pose).hits == Hits { cone: true }
+  expect to_six_places(joint.clamp(pose).rotation) == expected
+}
+
+test "a hinge's twist range may cross a half turn, though its readings never do" {
+  (low, high) = (150.0.to_radians(), 210.0.to_radians())
+  hinge = Joint.uneven(x_axis, y_axis, 0.0, 140.0.to_radians(), 0.0, 0.0, low, high)
+  within = bent((40.0, 0.0, 200.0))
+  expect hinge.clamp(within) == Clamped { rotation: within, hits: Hits {} }
+  expect read_in_degrees(hinge, within) == [40.0, 0.0, -160.0]
+
+  clamped = hinge.clamp(bent((40.0, 0.0, 220.0)))
+  expect clamped.hits == Hits { max_twist: true }
+  expect to_six_places(clamped.rotation) == [-0.24321, 0.907673, -0.088521, -0.330366]
 }
 
 test "the slack is in the twist axis's direction, and not in the side" {
@@ -225,6 +258,14 @@ test "a reversed axis is read with no twist, whatever the limits are" {
   expect joint.read(quaternion([0.0, 0.0, 1.0, 0.0])) == Reading { bend: pi, side: 0.0, twist: 0.0 }
 }
 
+test "a reversed pose may be untouched, and yet read as beyond its limits" {
+  joint = Joint.uneven(x_axis, y_axis, 0.0, 0.0, 0.0, pi, 20.0.to_radians(), 30.0.to_radians())
+  pose = bent((0.0, 180.0, 25.0))
+  expect joint.clamp(pose) == Clamped { rotation: pose, hits: Hits {} }
+  reading = read_in_degrees(joint, pose)
+  expect reading == [38.959, 175.733, 0.0] or reading == [-38.959, -175.733, 0.0]
+}
+
 test "a round cone has no reading" {
   expect Joint.round(Limits.new(x_axis, 1.0, 0.0, 0.0)).read(Rotation.identity()) is none
 }
@@ -250,4 +291,16 @@ test "a bend axis has to have a direction, and one that isn't along the twist ax
   expect wrist(bend_axis: too_near) fails :parallel_axes
   far_enough = each(vec3(1.0, 0.002, 0.0), vec3(-1.0, 0.001000001, 0.0))
   expect wrist(bend_axis: far_enough * each(1.0, 1e-300, 1e300)) == wrist()
+}
+
+test "an uneven joint is refused for its twist first, then its axis, its cone and its bend axis" {
+  (axis, bend_axis, max_bend, (low, high), problem) = each(
+    (x_axis * 0.0, y_axis, 4.0, (0.2, 0.1), Problem.bad_twist_range),
+    (x_axis * 0.0, y_axis, 4.0, (0.0, 0.0), Problem.zero_length),
+    (x_axis, x_axis, 4.0, (0.0, 0.0), Problem.bad_cone),
+    (x_axis, x_axis, 1.0, (0.0, 0.0), Problem.parallel_axes),
+  )
+
+  expect Joint.uneven(axis, bend_axis, 0.0, max_bend, 0.0, 0.0, low, high) fails refusal
+    and refusal == problem
 }

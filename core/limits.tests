@@ -379,3 +379,8 @@ test "limits that make no sense are refused" {
   expect Limits.new(y_axis * 0.0, 1.0, 0.0, 0.0) fails :zero_length
   expect Limits.new(y_axis * F64.infinity(), 1.0, 0.0, 0.0) fails :not_finite
 }
+
+test "round limits are refused for their cone first, then their twist and their axis" {
+  expect Limits.new(x_axis * 0.0, 4.0, 0.2, 0.1) fails :bad_cone
+  expect Limits.new(x_axis * 0.0, 1.0, 0.2, 0.1) fails :bad_twist_range
+}
