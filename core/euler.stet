@@ -6,6 +6,7 @@ import math { pi, tau }
 import vectors { Axis, vec3 }
 import ./problem { Problem }
 import ./rotation { Rotation, Vector }
+import ./winding { wind_near }
 
 // The axes of the three turns, in the order that they're made. Axis 0 is x, 1 is y and 2 is z.
 pub table Order | first: Axis | second: Axis | third: Axis {

@@ -1,12 +1,12 @@
 // Clamps a joint's poses, each of which is its rest pose times a swing times a twist.
 
 import math { pi, tau }
-import ./euler { wind_near }
 import ./limits { Clamped, Hits, Limits, is_taken_as, limit_slack }
 import ./problem { Problem }
 import ./rotation { Rotation, Vector, about, has_direction, is_unit_quaternion, unit_vector }
 import ./swing_twist { SwingTwist, reverses_axis }
 import ./uneven_cone { UnevenCone }
+import ./winding { wind_near }
 
 // The swings that a joint allows. A round cone has the angle from the twist axis to its edge.
 pub type Cone = round(F64) | uneven(UnevenCone)

@@ -6,6 +6,11 @@ part of euler
 // are much larger are too far apart for the angles near them to keep to the tolerance.
 pub const max_previous_angle = 1e8
 
+// For the proof, a bound on the angles that `solve` finds. At lock they include the previous first
+// angle, so they can be a turn beyond the largest of those. Any bound would do that's above that,
+// and leaves room to flip the triple, which adds a half turn, before `winding.largest_angle`.
+const largest_solved_angle = 1.5e8
+
 // Returns the angles of a rotation that are nearest to `previous`, by the sum of the squared
 // changes. They aren't limited to the standard ranges. At gimbal lock the first angle keeps its
 // previous value, and the third makes up the rest of their combined turn.
@@ -31,7 +36,7 @@ pub fn Convention.to_angles_near(self, rotation: Rotation, previous: Angles) -> 
 
   // No angle jumps by more than a half turn. The prover can't follow atan2, so it's only tested
   // that `solve` gives no NaN or huge angle.
-  claim if succeeds and found.angles.has_none_beyond(1.5e8) {
+  claim if succeeds and found.angles.has_none_beyond(largest_solved_angle) {
     result.angles.is_within_half_turn(previous)
   }
 
@@ -53,14 +58,16 @@ pub fn Convention.to_angles_near(self, rotation: Rotation, previous: Angles) -> 
 
 // Returns the triple for the same rotation whose second angle is on the other side of gimbal lock.
 fn Angles.flipped(self, order: Order) -> Angles {
-  claim if @has_none_beyond(1.5e8) { result.has_none_beyond(2e8) }
+  claim if @has_none_beyond(largest_solved_angle) { result.has_none_beyond(winding.largest_angle) }
 
   second = if order.repeats_an_axis() { -@second } else { pi - @second }
   Angles { first: @first + pi, second, third: @third + pi }
 }
 
 fn Angles.wound_near(self, target: Angles) -> Angles {
-  claim if @has_none_beyond(2e8) and target.can_be_followed() { result.is_within_half_turn(target) }
+  claim if @has_none_beyond(winding.largest_angle) and target.can_be_followed() {
+    result.is_within_half_turn(target)
+  }
 
   Angles {
     first: wind_near(@first, target.first),
@@ -99,7 +106,7 @@ spec fn squared_changes(from: Angles, to: Angles) -> F64 {
   first * first + second * second + third * third
 }
 
-// The 1e-6 is for rounding at the largest previous angles.
+// The 1e-6 is what `wind_near` allows for rounding at the largest previous angles.
 spec fn Angles.is_within_half_turn(self, other: Angles) -> Bool {
   (@first - other.first).abs() <= pi + 1e-6
     and (@second - other.second).abs() <= pi + 1e-6

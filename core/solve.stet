@@ -39,26 +39,6 @@ spec fn Angles.is_in_standard_ranges(self, order: Order) -> Bool {
     and if order.first == order.third { 0.0 <= @second <= pi } else { @second.abs() <= pi / 2.0 }
 }
 
-// Returns the angle, plus the whole turns that bring it nearest to `target`. A tie goes upward.
-internal fn wind_near(angle: F64, target: F64) -> F64 {
-  spec is_in_range = angle.abs() <= 2e8 and target.abs() <= 1e8
-  claim if is_in_range { (result - target).abs() <= pi + 1e-6 }
-
-  turns = (target - angle) / tau
-  prove if is_in_range { (turns.round_half_ceiling() - turns).abs() <= 0.50000002 }
-  proof lands_near(angle, target, turns.round_half_ceiling())
-  angle + tau * turns.round_half_ceiling()
-}
-
-proof fn lands_near(angle: F64, target: F64, turns: F64) {
-  claim if angle.abs() <= 2e8
-      and target.abs() <= 1e8
-      and turns.abs() <= 6e7
-      and (turns - (target - angle) / tau).abs() <= 0.50000002 {
-    (angle + tau * turns - target).abs() <= pi + 1e-6
-  }
-}
-
 // Returns one triple for the rotation, whose second angle is in its standard range.
 //
 // This is the method of Bernardes and Viollet (2022). Turns by a, b and c in the order xyx make the

@@ -1,9 +1,9 @@
 // Splits a rotation into a twist about an axis, such as a bone, and a swing of that axis.
 
 import math { pi }
-import ./euler { wind_near }
 import ./problem { Problem }
 import ./rotation { Rotation, Vector, about, has_direction, unit_vector }
+import ./winding { wind_near }
 
 // An axis counts as reversed when its swing is within this many radians of pi. One save in F32s or
 // to six places turns a pose by less than 3e-6, which there could give it any twist at all.
