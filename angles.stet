@@ -6,9 +6,9 @@ pub module
 
 must not panic
 
+import ./core/bounds
 import ./core/euler
 import ./core/joint
-import ./core/limits
 import ./core/problem
 import ./core/rotation
 import ./core/snap
@@ -26,13 +26,13 @@ pub type Angles = euler.Angles
 pub type Sample = euler.Sample
 
 pub type SwingTwist = swing_twist.SwingTwist
-pub type Limits = limits.Limits
+pub type Limits = joint.Limits
 pub type Joint = joint.Joint
 pub type Cone = joint.Cone
 pub type UnevenCone = uneven_cone.UnevenCone
 pub type Reading = joint.Reading
-pub type Hits = limits.Hits
-pub type Clamped = limits.Clamped
+pub type Hits = joint.Hits
+pub type Clamped = joint.Clamped
 
 // Converted angles describe a rotation that's within this many radians of the one given.
 pub const tolerance = euler.tolerance
@@ -45,7 +45,7 @@ pub const max_previous_angle = euler.max_previous_angle
 
 // A swing or a twist that's over its limit by no more than this many radians counts as within it.
 // `Limits.new` and `Joint.uneven` allow as much for a limit that's a rounded pi or 2 pi.
-pub const limit_slack = limits.limit_slack
+pub const limit_slack = bounds.limit_slack
 
 // Converts angles from one convention to another. The result is the one nearest `previous`, which
 // is in the convention `to`. Without that, it's in the standard ranges.

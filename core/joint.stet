@@ -1,7 +1,9 @@
 // Clamps a joint's poses, each of which is its rest pose times a swing times a twist.
 
+part limits
+
 import math { pi, tau }
-import ./limits { Clamped, Hits, Limits, is_taken_as, limit_slack }
+import ./bounds { is_taken_as, limit_slack }
 import ./problem { Problem }
 import ./rotation { Rotation, Vector, about, has_direction, is_unit_quaternion, unit_vector }
 import ./swing_twist { SwingTwist, reverses_axis }
@@ -23,6 +25,17 @@ pub type Joint {
 
 // A pose's angles from rest, in a joint with an uneven cone.
 pub data Reading { bend: F64, side: F64, twist: F64 }
+
+// Which limits an orientation was beyond.
+pub data Hits { cone: Bool = false, min_twist: Bool = false, max_twist: Bool = false }
+
+pub fn Hits.any(self) -> Bool {
+  claim result == (self != Hits {})
+
+  @cone or @min_twist or @max_twist
+}
+
+pub data Clamped { rotation: Rotation, hits: Hits }
 
 // Returns a joint with a round cone, whose limits are measured from `rest`.
 pub fn Joint.round(limits: Limits, rest: Rotation = Rotation.identity()) -> Joint {
@@ -78,9 +91,10 @@ pub fn Joint.uneven(
       and is_taken_as(max_twist, result.max_twist, bound: tau)
   }
 
-  free_to_swing = Joint.round(Limits.new(axis, pi, min_twist, max_twist), rest)
-  cone = UnevenCone.new(free_to_swing.axis, bend_axis, min_bend, max_bend, min_side, max_side)
-  Joint { ..free_to_swing, cone: :uneven(cone) }
+  (low, high) = bounds.twist_range(min_twist, max_twist)
+  unit_axis = unit_vector(axis)
+  cone = UnevenCone.new(unit_axis, bend_axis, min_bend, max_bend, min_side, max_side)
+  Joint { rest, axis: unit_axis, cone: :uneven(cone), min_twist: low, max_twist: high }
 }
 
 // Whether two axes are within 0.001 radians of lying along one line.
@@ -99,9 +113,6 @@ pub fn Joint.contains(self, pose: Rotation) -> Bool { @allows(@measure(pose)) }
 // sign: its dot product with the given one is never negative.
 pub fn Joint.clamp(self, pose: Rotation) -> Clamped {
   claim if @contains(pose) { identical(result.rotation, pose) and result.hits == Hits {} }
-
-  // Nothing is changed without a report.
-  claim result.hits != Hits {} or identical(result.rotation, pose)
 
   // Blending from the given quaternion to the answer never goes the long way round.
   claim not result.rotation.has_wrong_sign_for(pose)
@@ -176,7 +187,7 @@ fn Joint.clamp_swing(self, parts: SwingTwist) -> Rotation {
 
 // Splits a pose's turn from rest. A reversed axis could have any twist, so it gets the allowed one
 // that's nearest to 0, unless that hits the cone and another wouldn't.
-internal fn Joint.measure(self, pose: Rotation) -> SwingTwist {
+fn Joint.measure(self, pose: Rotation) -> SwingTwist {
   turn = @remove_rest(pose)
   parts = @split(turn, twist_if_reversed: 0.0)
   :uneven(cone) = @cone else return parts

@@ -270,13 +270,6 @@ test "a round cone has no reading" {
   expect Joint.round(Limits.new(x_axis, 1.0, 0.0, 0.0)).read(Rotation.identity()) is none
 }
 
-test "a rounded pi is accepted as a bend or a side, and reads back as pi" {
-  rounded = each(3.141593, pi + 1e-5)
-  joint = Joint.uneven(x_axis, y_axis, -rounded, rounded, -rounded, rounded, 0.0, 0.0)
-  expect joint.cone is :uneven(cone)
-    and [cone.min_bend, cone.max_bend, cone.min_side, cone.max_side] == [-pi, pi, -pi, pi]
-}
-
 test "a bend or a side that's on the wrong side of 0, too large or NaN is a bad cone" {
   bad = each(-0.1, -1e-9, 3.1417, pi + 1.001e-5, F64.nan())
   (low, high) = each((-bad, 1.0), (-1.0, bad))

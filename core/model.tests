@@ -5,7 +5,7 @@ import math { pi, tau }
 import random
 import vectors { vec3 }
 import ./euler { Angles, Convention, Frame, Order }
-import ./limits { Limits }
+import ./joint { Limits }
 import ./rotation { Rotation, Vector }
 
 // The columns of a rotation matrix, which are where it takes the three axes.

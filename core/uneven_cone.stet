@@ -2,8 +2,8 @@
 
 import math { pi, tau }
 import vectors { vec2, vec3 }
+import ./bounds { limit_slack }
 import ./ellipse { Point }
-import ./limits { limit_slack }
 import ./problem { Problem }
 import ./rotation { Rotation, Vector, about, unit_vector }
 import ./swing_twist { SwingTwist }

@@ -1,6 +1,5 @@
 import random
-import ./joint { Joint }
-import ./limits { Clamped, Hits, Limits }
+import ./joint { Clamped, Hits, Joint, Limits }
 import ./model { Matrix, arc, posed, random_axis, random_limits, random_perpendicular }
 import ./model { random_rotation, read_back_in_any_form, read_back_unwound, uniform }
 
