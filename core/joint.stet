@@ -1,12 +1,12 @@
 // Clamps a joint's poses, each of which is its rest pose times a swing times a twist.
 
-part limits
+part limits, reversed
 
 import math { pi, tau }
 import ./bounds { is_taken_as, limit_slack }
 import ./problem { Problem }
 import ./rotation { Rotation, Vector, about, has_direction, is_unit_quaternion, unit_vector }
-import ./swing_twist { SwingTwist, reverses_axis }
+import ./swing_twist { SwingTwist, Turn }
 import ./uneven_cone { UnevenCone }
 import ./winding { wind_near }
 
@@ -105,7 +105,7 @@ spec fn are_parallel(first: Vector, second: Vector) -> Bool {
 }
 
 // Whether a pose is within the limits, give or take `limit_slack`.
-pub fn Joint.contains(self, pose: Rotation) -> Bool { @allows(@measure(pose)) }
+pub fn Joint.contains(self, pose: Rotation) -> Bool { not @hits(@measure(pose)).any() }
 
 // Returns a pose that's within the limits as it is. Otherwise the swing goes to the nearest allowed
 // one, and the twist goes to whichever end of its range is nearer around the circle. Clamping one
@@ -120,29 +120,24 @@ pub fn Joint.clamp(self, pose: Rotation) -> Clamped {
 
   // Whatever is outside is reported, and the hits are the limits that it's beyond.
   spec measured = @measure(pose)
+  spec measured_twist = @wind_twist(measured.twist_angle)
   claim result.hits.any() == not @contains(pose)
   claim result.hits.cone == match @cone {
     :round(angle) => not (measured.swing_angle <= angle + 1e-5)
     :uneven(cone) => not (cone.overshoot(measured, @axis) <= 1e-5)
   }
 
-  claim result.hits.min_twist == (measured.twist_angle < @min_twist - 1e-5)
-  claim result.hits.max_twist == not (measured.twist_angle <= @max_twist + 1e-5)
+  claim result.hits.min_twist == (measured_twist < @min_twist - 1e-5)
+  claim result.hits.max_twist == not (measured_twist <= @max_twist + 1e-5)
   claim not (result.hits.min_twist and result.hits.max_twist)
 
-  // No angle should be NaN, but that rests on trigonometry. With `not`, one would count as a hit.
   parts = @measure(pose)
-  hits = Hits {
-    cone: not @allows_swing(parts),
-    min_twist: parts.twist_angle < @min_twist - limit_slack,
-    max_twist: not (parts.twist_angle <= @max_twist + limit_slack),
-  }
-
+  hits = @hits(parts)
   if not hits.any() { return Clamped { rotation: pose, hits } }
 
   // An angle that's only within the slack is clamped too, so that saving can't take it outside.
   swing = @clamp_swing(parts)
-  twist = about(@axis, parts.twist_angle.clamp(@min_twist, @max_twist))
+  twist = about(@axis, @nearest_allowed_twist(parts.twist_angle))
   Clamped { rotation: @add_rest(swing.times(twist)).with_sign_of(pose), hits }
 }
 
@@ -152,7 +147,7 @@ pub fn Joint.read(self, pose: Rotation) -> Reading? {
   claim (result is none) == (@cone is :round(_))
 
   :uneven(cone) = @cone else return none
-  parts = swing_twist.split(@remove_rest(pose), @axis, twist_if_reversed: 0.0)
+  parts = swing_twist.split(@remove_rest(pose), @axis)
   swing = cone.bend_and_side(parts, @axis)
   Reading { bend: swing.x, side: swing.y, twist: parts.twist_angle }
 }
@@ -166,8 +161,21 @@ pub proof fn quaternion_is_untouched(joint: Joint, w: F64, x: F64, y: F64, z: F6
   claim if joint.contains(given) { identical((back.w, back.x, back.y, back.z), (w, x, y, z)) }
 }
 
-fn Joint.allows(self, parts: SwingTwist) -> Bool {
-  @allows_swing(parts) and @min_twist - limit_slack <= parts.twist_angle <= @max_twist + limit_slack
+// Splits a pose's turn from rest into the swing and the twist that are held to the limits.
+fn Joint.measure(self, pose: Rotation) -> SwingTwist {
+  turn = Turn.new(@remove_rest(pose), @axis)
+  if turn.is_reversed() { @measure_reversed(turn) } else { turn.with_twist(turn.given_twist()) }
+}
+
+fn Joint.hits(self, parts: SwingTwist) -> Hits {
+  twist = @wind_twist(parts.twist_angle)
+
+  // No angle should be NaN, but that rests on trigonometry. With `not`, one would count as a hit.
+  Hits {
+    cone: not @allows_swing(parts),
+    min_twist: twist < @min_twist - limit_slack,
+    max_twist: not (twist <= @max_twist + limit_slack),
+  }
 }
 
 fn Joint.allows_swing(self, parts: SwingTwist) -> Bool {
@@ -185,35 +193,12 @@ fn Joint.clamp_swing(self, parts: SwingTwist) -> Rotation {
   }
 }
 
-// Splits a pose's turn from rest. A reversed axis could have any twist, so it gets the allowed one
-// that's nearest to 0, unless that hits the cone and another wouldn't.
-fn Joint.measure(self, pose: Rotation) -> SwingTwist {
-  turn = @remove_rest(pose)
-  parts = @split(turn, twist_if_reversed: 0.0)
-  :uneven(cone) = @cone else return parts
-  if not reverses_axis(parts.swing_angle) or @allows_swing(parts) { return parts }
+// Winds a twist to within a half turn of its range's middle, where it can be compared with the
+// limits.
+fn Joint.wind_twist(self, twist: F64) -> F64 { wind_near(twist, (@min_twist + @max_twist) / 2.0) }
 
-  // More twist turns a reversed swing's direction by half as much. Each quarter ellipse reaches
-  // farthest on one of its axes, so the best twist gives a pure bend or side, or is at a limit.
-  swing = cone.bend_and_side(parts, @axis)
-  pure_bend = parts.twist_angle - 2.0 * swing.y.atan2(swing.x)
-  for twist in [pure_bend, pure_bend + pi, @min_twist, @max_twist] {
-    other = @split(turn, twist_if_reversed: twist)
-    if @allows_swing(other) { return other }
-  }
-
-  // Those miss a pose that needs the slack in both its twist and its swing.
-  as_given = @split(turn, twist_if_reversed: none)
-  if @allows(as_given) { as_given } else { parts }
-}
-
-// Splits a turn, with its twist angle wound to be comparable with the limits. A reversed axis gets
-// the allowed twist that's nearest to the one given, if one is.
-fn Joint.split(self, turn: Rotation, twist_if_reversed: F64?) -> SwingTwist {
-  middle = (@min_twist + @max_twist) / 2.0
-  allowed = twist_if_reversed.map(twist => wind_near(twist, middle).clamp(@min_twist, @max_twist))
-  parts = swing_twist.split(turn, @axis, twist_if_reversed: allowed)
-  SwingTwist { ..parts, twist_angle: wind_near(parts.twist_angle, middle) }
+fn Joint.nearest_allowed_twist(self, twist: F64) -> F64 {
+  @wind_twist(twist).clamp(@min_twist, @max_twist)
 }
 
 // Even a product with the identity rounds, so these two skip it, to keep every bit of the answers

@@ -126,9 +126,10 @@ test "a pose that's within its limits, or exactly at them, comes back untouched"
 
 // Whether a pose is within its limits but for the rounding of F64s, which leaves the slack unspent.
 fn is_strictly_within(limits: Limits, rotation: Rotation) -> Bool {
-  parts = Joint.round(limits).measure(rotation)
+  joint = Joint.round(limits)
+  parts = joint.measure(rotation)
   parts.swing_angle <= limits.cone + 1e-8
-    and limits.min_twist - 1e-8 <= parts.twist_angle <= limits.max_twist + 1e-8
+    and limits.min_twist - 1e-8 <= joint.wind_twist(parts.twist_angle) <= limits.max_twist + 1e-8
 }
 
 test "what was clamped is within its limits, even if its axis was all but reversed" (seed: u32) {

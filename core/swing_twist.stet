@@ -29,25 +29,45 @@ pub fn SwingTwist.of(rotation: Rotation, axis: Vector) -> SwingTwist fails Probl
   // So near a half turn, a twist could be nothing but what rounding made of it.
   claim if succeeds and result.swing_angle >= pi - 1e-5 { result.twist_angle == 0.0 }
 
-  split(rotation, unit_vector(axis), twist_if_reversed: 0.0)
+  split(rotation, unit_vector(axis))
 }
 
-// The axis has to have a length of 1. If `twist_if_reversed` is none, a reversed axis is split as
-// any other is.
-internal fn split(rotation: Rotation, axis: Vector, twist_if_reversed: F64?) -> SwingTwist {
+// Splits a rotation about an axis whose length is 1. This knows of no limits, so it gives a
+// reversed axis a twist of 0. For the twist that clamping gives one, see reversed.stet.
+internal fn split(rotation: Rotation, axis: Vector) -> SwingTwist {
+  turn = Turn.new(rotation, axis)
+  turn.with_twist(if turn.is_reversed() { 0.0 } else { turn.given_twist() })
+}
+
+// A rotation that's about to be split. How far its axis swings doesn't depend on the twist. Its
+// larger methods are inline, since a call for each step of a split would slow every clamp.
+internal type Turn { rotation: Rotation, axis: Vector, swing_angle: F64 }
+
+// The axis has to have a length of 1.
+internal inline fn Turn.new(rotation: Rotation, axis: Vector) -> Turn {
   along = rotation.vector_part().dot(axis)
   swing_angle = 2.0 * across(rotation, axis).length().atan2(rotation.w.hypot(along))
-  twist_angle = match twist_if_reversed {
-    some(chosen) if reverses_axis(swing_angle) => chosen
-    else => 2.0 * along.atan2(rotation.w)
-  }
-
-  twist = about(axis, twist_angle)
-  swing = rotation.times(twist.inverse())
-  SwingTwist { swing, twist, swing_angle, twist_angle: wind_near(twist_angle, 0.0) }
+  Turn { rotation, axis, swing_angle }
 }
 
-internal fn reverses_axis(swing_angle: F64) -> Bool { swing_angle >= pi - reversal_margin }
+internal fn Turn.is_reversed(self) -> Bool { @swing_angle >= pi - reversal_margin }
+
+// Returns the twist that the quaternion has. If the axis is reversed, that may be mere rounding.
+internal fn Turn.given_twist(self) -> F64 {
+  2.0 * @rotation.vector_part().dot(@axis).atan2(@rotation.w)
+}
+
+// Takes a twist out of the turn, and leaves the rest as its swing. Unless the axis is reversed,
+// that has to be the given twist.
+internal inline fn Turn.with_twist(self, twist_angle: F64) -> SwingTwist {
+  twist = about(@axis, twist_angle)
+  SwingTwist {
+    swing: @rotation.times(twist.inverse()),
+    twist,
+    swing_angle: @swing_angle,
+    twist_angle: wind_near(twist_angle, 0.0),
+  }
+}
 
 // Returns the unit vector about which the swing turns by `swing_angle`, or zero if there's no
 // swing.
