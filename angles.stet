@@ -4,6 +4,8 @@
 
 pub module
 
+part core/track
+
 must not panic
 
 import ./core/bounds
@@ -114,30 +116,20 @@ pub fn convert_snapped(
   snap.to_whole_degrees(convert(angles, from, to, previous), to, from.to_rotation(angles))
 }
 
-// Converts each sample of a track as `convert` does, following on from the one before it. To
-// convert a long track in pieces, pass the last angles of one piece as the next one's `previous`.
+// Converts each sample of a track as `convert` does, following on from the one before it. It fails
+// at the first sample that `convert` refuses. To convert a long track in pieces, pass the last
+// angles of one piece as the next one's `previous`.
 pub fn convert_track(
   track: [Angles],
   from: Convention,
   to: Convention,
   previous: Angles? = none,
 ) -> List<Sample> fails BadSample {
-  claim if succeeds { result.size == track.size }
-  claim if succeeds {
-    every i, sample in result {
-      identical(sample, convert(track[i], from, to, angles_before(i, result, previous)))
-    }
-  }
+  spec job = TrackJob { track, from, to, previous, snaps: false }
+  claim if succeeds { result.size == track.size and job.gives(result) }
+  claim if fails bad { job.stops_at(bad) }
 
-  claim if succeeds { keeps_first_at_lock(result, previous) }
-
-  // It fails just when `convert` refuses a sample, and names the first of those, and its problem.
-  claim succeeds == converts_up_to(track.size, track, from, to, previous, snaps: false)
-  claim if fails bad {
-    is_first_refused(bad, track, from, to, previous, snaps: false)
-  }
-
-  convert_each(track, from, to, previous, snaps: false)
+  TrackJob { track, from, to, previous, snaps: false }.run()
 }
 
 // Converts each sample of a track as `convert_snapped` does, following on from the snapped one
@@ -148,138 +140,13 @@ pub fn convert_track_snapped(
   to: Convention,
   previous: Angles? = none,
 ) -> List<Sample> fails BadSample {
-  claim if succeeds { result.size == track.size }
-  claim if succeeds {
-    every i, sample in result {
-      identical(sample, convert_snapped(track[i], from, to, angles_before(i, result, previous)))
-    }
-  }
+  spec job = TrackJob { track, from, to, previous, snaps: true }
+  claim if succeeds { result.size == track.size and job.gives(result) }
+  claim if fails bad { job.stops_at(bad) }
 
-  claim succeeds == converts_up_to(track.size, track, from, to, previous, snaps: true)
-  claim if fails bad {
-    is_first_refused(bad, track, from, to, previous, snaps: true)
-  }
-
-  convert_each(track, from, to, previous, snaps: true)
-}
-
-fn convert_each(
-  track: [Angles],
-  from: Convention,
-  to: Convention,
-  previous: Angles?,
-  snaps: Bool,
-) -> List<Sample> fails BadSample {
-  claim if succeeds { result.size == track.size }
-  claim if succeeds {
-    every i, sample in result {
-      before = angles_before(i, result, previous)
-      can_convert(track[i], before)
-        and identical(sample, convert_one(track[i], from, to, before, snaps))
-    }
-  }
-
-  claim succeeds == converts_up_to(track.size, track, from, to, previous, snaps)
-  claim if fails bad { is_first_refused(bad, track, from, to, previous, snaps) }
-
-  var samples = List<Sample>(), last = previous
-  samples.reserve(track.size)
-  for index, angles in track {
-    invariant samples.size == index and identical(last, angles_before(index, samples, previous))
-    invariant identical(last, reached(index, track, from, to, previous, snaps))
-
-    // This is why the sample that fails is the first bad one.
-    invariant converts_up_to(index, track, from, to, previous, snaps)
-
-    sample = convert_one(angles, from, to, last, snaps) catch e {
-      fail BadSample { index, problem: e }
-    }
-
-    samples.push(sample)
-    last = sample.angles
-  }
-
-  samples
-}
-
-fn convert_one(
-  angles: Angles,
-  from: Convention,
-  to: Convention,
-  previous: Angles?,
-  snaps: Bool,
-) -> Sample fails Problem {
-  if snaps {
-    convert_snapped(angles, from, to, previous)
-  } else {
-    convert(angles, from, to, previous)
-  }
-}
-
-// The angles that a track has reached, once `count` samples have been converted one after another.
-spec fn reached(
-  count: Int,
-  track: [Angles],
-  from: Convention,
-  to: Convention,
-  previous: Angles?,
-  snaps: Bool,
-) -> Angles? {
-  if not (0 < count <= track.size) { return previous }
-  before = reached(count - 1, track, from, to, previous, snaps)
-  if convert_one(track[count - 1], from, to, before, snaps) returns sample {
-    sample.angles
-  } else {
-    before
-  }
-}
-
-// Whether each of the first `count` samples is finite, and comes after angles that can be followed.
-spec fn converts_up_to(
-  count: Int,
-  track: [Angles],
-  from: Convention,
-  to: Convention,
-  previous: Angles?,
-  snaps: Bool,
-) -> Bool {
-  every i, angles in track {
-    if i < count {
-      can_convert(angles, reached(i, track, from, to, previous, snaps))
-    }
-  }
-}
-
-// Whether `bad` names the first sample that `convert` refuses, and its problem.
-spec fn is_first_refused(
-  bad: BadSample,
-  track: [Angles],
-  from: Convention,
-  to: Convention,
-  previous: Angles?,
-  snaps: Bool,
-) -> Bool {
-  before = reached(bad.index, track, from, to, previous, snaps)
-  0 <= bad.index < track.size
-    and converts_up_to(bad.index, track, from, to, previous, snaps)
-    and convert(track[bad.index], from, to, before) fails refusal
-    and refusal == bad.problem
+  TrackJob { track, from, to, previous, snaps: true }.run()
 }
 
 spec fn can_convert(angles: Angles, previous: Angles?) -> Bool {
   angles.is_finite() and if previous is some(before) { before.can_be_followed() } else { true }
-}
-
-// The angles that the sample at `index` follows on from.
-spec fn angles_before(index: Int, samples: [Sample], previous: Angles?) -> Angles? {
-  if 0 < index <= samples.size { samples[index - 1].angles } else { previous }
-}
-
-// Whether each locked sample has the first angle of the one before it, or 0 if there's none.
-spec fn keeps_first_at_lock(samples: [Sample], previous: Angles?) -> Bool {
-  every i, sample in samples {
-    if sample.is_locked {
-      identical(sample.angles.first, angles_before(i, samples, previous)?.first else 0.0)
-    }
-  }
 }
