@@ -1,7 +1,9 @@
 import math { pi }
 import random
 import vectors { vec3 }
-import ./core/model { Matrix, Precision, all_conventions, locked_seconds, random_angles, uniform }
+import ./core/inputs { Eighths, all_conventions, locked_seconds, random_angles, uniform }
+import ./core/model { Matrix }
+import ./core/saves { Precision }
 
 const aircraft = Convention { order: :zyx }
 const camera = Convention { order: :yxz }
@@ -59,9 +61,6 @@ test "a track has one sample for each one given, describing the same rotation" (
     }
   }
 }
-
-// Angles on a grid of 45 degrees are full of locks and ties, which random ones never meet.
-type Eighths = Int where -8 <= it <= 8
 
 test "a track of locks and ties is never refused, and keeps every rule" (
   steps: List<(Eighths, Eighths, Eighths)>,

@@ -1,7 +1,9 @@
 import math { pi }
 import random
+import ./inputs { random_limits }
 import ./joint { Joint, Limits }
-import ./model { Precision, random_limits, x_axis, y_axis }
+import ./model { x_axis, y_axis }
+import ./saves { Precision }
 
 test "a rounded pi is accepted as a limit, and reads back as pi" {
   cone = each(3.141593, 3.1415927410125732)

@@ -1,6 +1,6 @@
 import math { pi }
 import random
-import ./model { uniform }
+import ./inputs { uniform }
 
 test "a flat ellipse is a line or a point" {
   expect nearest_point(vec2(0.5, 0.1), vec2(2.0, 0.0)) == vec2(0.5, 0.0)

@@ -1,6 +1,7 @@
 import random
 import extra/space
-import ./model { Matrix, all_conventions, random_angles, x_axis, y_axis, z_axis }
+import ./inputs { all_conventions, random_angles }
+import ./model { Matrix, x_axis, y_axis, z_axis }
 
 test "there are twelve orders, each in two frames" { expect all_conventions().size == 24 }
 

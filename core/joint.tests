@@ -1,7 +1,8 @@
 import random
 import vectors { vec3 }
-import ./model { Matrix, parts_of, posed, random_limits, random_perpendicular, random_rotation }
-import ./model { uniform, x_axis, y_axis, z_axis }
+import ./compare { parts_of }
+import ./inputs { posed, random_limits, random_perpendicular, random_rotation, uniform }
+import ./model { Matrix, x_axis, y_axis, z_axis }
 
 fn turn_in_degrees(axis: Vector, degrees: F64) -> Rotation {
   Rotation.from_axis_angle(axis, degrees.to_radians())

@@ -1,8 +1,10 @@
 import random
+import ./compare { arc, parts_of }
 import ./euler { Angles, Convention }
-import ./model { Matrix, posed, random_axis, random_perpendicular, random_rotation, uniform }
-import ./model { locked_seconds, random_angles, random_whole_degrees, read_back, read_back_unwound }
-import ./model { Precision, arc, parts_of, random_limits, x_axis, y_axis, z_axis }
+import ./inputs { Eighths, locked_seconds, posed, random_angles, random_axis, random_limits }
+import ./inputs { random_perpendicular, random_rotation, random_whole_degrees, uniform }
+import ./model { Matrix, x_axis, y_axis, z_axis }
+import ./saves { read_back, read_back_unwound }
 import ./swing_twist { SwingTwist }
 
 fn limits_in_degrees(cone: F64, min_twist: F64, max_twist: F64) -> Limits {
@@ -194,9 +196,8 @@ test "nor has one that was clamped to gimbal lock" (seed: u32, convention: Conve
   }
 }
 
-// Small whole numbers and multiples of 45 degrees give exact half turns, reversals and ties.
+// Small whole numbers give exact half turns, reversals and ties.
 type Small = Int where -2 <= it <= 2
-type Eighths = Int where -8 <= it <= 8
 
 test "at exact half turns and ties, the hits are those that the matrices find" (
   quaternion: [Small; 4],

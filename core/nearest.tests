@@ -1,6 +1,8 @@
 import random
-import ./model { Matrix, all_conventions, locked_seconds, random_angles, random_rotation }
-import ./model { Precision, random_whole_degrees, read_back, uniform }
+import ./inputs { all_conventions, locked_seconds, random_angles, random_rotation }
+import ./inputs { random_whole_degrees, uniform }
+import ./model { Matrix }
+import ./saves { Precision, read_back }
 
 fn distance(a: Angles, b: Angles) -> F64 {
   (a.first - b.first).hypot(a.second - b.second).hypot(a.third - b.third)

@@ -1,6 +1,7 @@
 import math { pi }
 import random
-import ./model { Matrix, random_axis, random_rotation, uniform, x_axis, y_axis, z_axis }
+import ./inputs { random_axis, random_rotation, uniform }
+import ./model { Matrix, x_axis, y_axis, z_axis }
 
 test "a quarter turn about z takes x to y" {
   expect (Rotation.from_axis_angle(z_axis, pi / 2.0).rotate(x_axis) - y_axis).length() < 1e-15

@@ -1,6 +1,7 @@
 import random
 import extra/space
-import ./model { Matrix, all_conventions, locked_seconds, random_angles, random_rotation }
+import ./inputs { all_conventions, locked_seconds, random_angles, random_rotation }
+import ./model { Matrix }
 
 fn error(convention: Convention, angles: Angles, rotation: Rotation) -> F64 {
   Matrix.of_angles(convention, angles).gap(Matrix.of(rotation))

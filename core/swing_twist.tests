@@ -1,6 +1,6 @@
 import random
-import ./model { Matrix, posed, random_axis, random_perpendicular, random_rotation, uniform }
-import ./model { x_axis, z_axis }
+import ./inputs { posed, random_axis, random_perpendicular, random_rotation, uniform }
+import ./model { Matrix, x_axis, z_axis }
 
 test "a swing and a twist are recovered from the rotation that they make" (seed: u32) {
   var rng = random.new(seed)

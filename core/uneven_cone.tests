@@ -1,7 +1,10 @@
 import random
+import ./compare { arc }
+import ./inputs { posed, random_axis, random_limits, random_perpendicular, random_rotation }
+import ./inputs { uniform }
 import ./joint { Clamped, Hits, Joint, Limits }
-import ./model { Matrix, arc, posed, random_axis, random_limits, random_perpendicular }
-import ./model { random_rotation, read_back_in_any_form, read_back_unwound, uniform }
+import ./model { Matrix }
+import ./saves { read_back_in_any_form, read_back_unwound }
 
 // A slow model of a joint with an uneven cone. It uses none of the package's geometry.
 type Model {

@@ -1,0 +1,74 @@
+// The inputs that several modules' tests share.
+
+import math { pi, tau }
+import random
+import vectors { vec3 }
+import ./euler { Angles, Convention, Frame, Order }
+import ./joint { Limits }
+import ./rotation { Rotation, Vector }
+
+pub fn all_conventions() -> List<Convention> {
+  Order.all.flat_map(order => Frame.all.map(frame => Convention { order, frame }))
+}
+
+// The two second angles at which an order locks, which are also the ends of its standard range.
+pub fn locked_seconds(order: Order) -> (F64, F64) {
+  if order.name[0] == order.name[2] { (0.0, pi) } else { (-pi / 2.0, pi / 2.0) }
+}
+
+// Eighths of a turn. Angles on that grid are full of locks and ties, which random ones never meet.
+pub type Eighths = Int where -8 <= it <= 8
+
+// Makes a test's input: a twist about `axis`, and then a swing about `hinge`.
+pub fn posed(axis: Vector, hinge: Vector, swing: F64, twist: F64) -> Rotation {
+  Rotation.from_axis_angle(hinge, swing).times(Rotation.from_axis_angle(axis, twist))
+}
+
+pub fn uniform(edit rng: random.Rng, low: F64, high: F64) -> F64 {
+  low + (high - low) * rng.float()
+}
+
+pub fn random_axis(edit rng: random.Rng) -> Vector {
+  vector = vec3(rng.normal(), rng.normal(), rng.normal())
+  vector / vector.length()
+}
+
+pub fn random_perpendicular(edit rng: random.Rng, axis: Vector) -> Vector {
+  // The second product removes what rounding left along the axis.
+  vector = axis.cross(axis.cross(random_axis(edit rng)))
+  vector / vector.length()
+}
+
+// Every rotation is equally likely.
+pub fn random_rotation(edit rng: random.Rng) -> Rotation {
+  Rotation.from_quaternion(rng.normal(), rng.normal(), rng.normal(), rng.normal())
+}
+
+pub fn random_angles(edit rng: random.Rng, size: F64) -> Angles {
+  Angles {
+    first: uniform(edit rng, -size, size),
+    second: uniform(edit rng, -size, size),
+    third: uniform(edit rng, -size, size),
+  }
+}
+
+// Angles in whole degrees take in the poses that are all right angles, which random ones never do.
+pub fn random_whole_degrees(edit rng: random.Rng) -> F64 { F64(rng.below(360) - 180).to_radians() }
+
+// The ends of each range, and a twist range of no width, come up often.
+pub fn random_limits(edit rng: random.Rng) -> Limits {
+  cones = [
+    0.0,
+    1e-9,
+    pi - 1.001e-5,
+    pi - 9.99e-6,
+    pi - 9e-7,
+    pi - 1e-7,
+    pi,
+    uniform(edit rng, 0.0, pi),
+    rng.float(),
+  ]
+  low = [-tau, -pi, 0.0, uniform(edit rng, -tau, tau), -rng.float()][rng.below(5)]
+  high = [low, tau, uniform(edit rng, low, tau), min(low + rng.float(), tau)][rng.below(4)]
+  Limits.new(random_axis(edit rng), cones[rng.below(cones.size)], low, high)
+}
