@@ -4,7 +4,7 @@ import ./euler { Angles, Convention }
 import ./inputs { Eighths, locked_seconds, posed, random_angles, random_axis, random_limits }
 import ./inputs { random_perpendicular, random_rotation, random_whole_degrees, uniform }
 import ./model { Matrix, x_axis, y_axis, z_axis }
-import ./saves { read_back, read_back_unwound }
+import ./saves { saves_beyond_the_promises, saves_that_keep_limits }
 import ./swing_twist { SwingTwist }
 
 fn limits_in_degrees(cone: F64, min_twist: F64, max_twist: F64) -> Limits {
@@ -157,7 +157,7 @@ test "what was clamped is within its limits, even if its axis was all but revers
 const widest_saved_swing = 150.0.to_radians()
 
 fn survives_saving(limits: Limits, rotation: Rotation) -> Bool {
-  read_back_unwound(rotation).all(saved => limits.clamp(saved).hits == Hits {})
+  saves_that_keep_limits(rotation).all(saved => limits.clamp(saved).hits == Hits {})
 }
 
 test "a pose that was clamped to its limits has no hits, however it's saved" (seed: u32) {
@@ -309,7 +309,8 @@ test "a reversed axis hits only the cone, however it was recorded" (seed: u32) {
   var rng = random.new(seed)
   for (axis, hinge) in [(x_axis, y_axis), (y_axis, z_axis), (z_axis, x_axis)] {
     limits = Limits.new(axis, 1.0, 0.3, 0.8)
-    for rotation in read_back(edit rng, posed(axis, hinge, pi, random_whole_degrees(edit rng))) {
+    pose = posed(axis, hinge, pi, random_whole_degrees(edit rng))
+    for rotation in saves_beyond_the_promises(edit rng, pose) {
       expect limits.clamp(rotation).hits == Hits { cone: true }
     }
   }

@@ -1,8 +1,7 @@
 import random
 import ./inputs { all_conventions, locked_seconds, random_angles, random_rotation }
-import ./inputs { random_whole_degrees, uniform }
 import ./model { Matrix }
-import ./saves { Precision, read_back }
+import ./saves { Precision, saves_beyond_the_promises, saves_that_keep_lock, wound_within }
 
 fn distance(a: Angles, b: Angles) -> F64 {
   (a.first - b.first).hypot(a.second - b.second).hypot(a.third - b.third)
@@ -63,23 +62,6 @@ test "at lock the first angle is kept, and the others are the nearest that fit" 
   }
 }
 
-test "a locked pose keeps its first angle after a save, as a quaternion or as angles" (
-  seed: u32,
-  convention: Convention,
-) {
-  var rng = random.new(seed)
-  (low, high) = locked_seconds(convention.order)
-  for second in [low, high] {
-    (first, third) = (random_whole_degrees(edit rng), random_whole_degrees(edit rng))
-    pose = Angles { first, second, third }
-    for rotation in read_back(edit rng, convention.to_rotation(pose)) {
-      Sample { angles, is_locked } = convention.to_angles_near(rotation, pose)
-      expect is_locked and angles.first == first and distance(angles, pose) < 2e-6
-      expect Matrix.of_angles(convention, angles).gap(Matrix.of(rotation)) < 1e-6
-    }
-  }
-}
-
 // Right angles are the hardest to save, since they put a pose at lock in other conventions too.
 fn random_locked_pose(edit rng: random.Rng, convention: Convention) -> Angles {
   (low, high) = locked_seconds(convention.order)
@@ -89,67 +71,21 @@ fn random_locked_pose(edit rng: random.Rng, convention: Convention) -> Angles {
   Angles { first: (first % 360.0).to_radians(), second, third: (third % 360.0).to_radians() }
 }
 
-// Returns one of a rotation's triples that has no angle beyond `limit`.
-fn wound_within(
-  edit rng: random.Rng,
-  limit: F64,
-  convention: Convention,
-  rotation: Rotation,
-) -> Sample {
-  near = List.filled_by(3, _ => {
-    [-1.0, 1.0, F64(rng.below(9) - 4) / 4.0, uniform(edit rng, -1.0, 1.0)][rng.below(4)]
-      * (limit - pi)
-  })
-
-  convention.to_angles_near(rotation, Angles { first: near[0], second: near[1], third: near[2] })
-}
-
-// Returns what's read back from each save that README.md says lock survives.
-fn promised_saves(edit rng: random.Rng, convention: Convention, pose: Angles) -> List<Rotation> {
-  (single, six) = (Precision.single_float, Precision.six_places)
-  rotation = convention.to_rotation(pose)
-  var saves: List<Rotation> = [
-    single.keep_quaternion(rotation),
-    six.keep_quaternion(rotation),
-    single.keep_axis_angle(rotation),
-  ]
-  if convention.order.repeats_an_axis() { saves.push(six.keep_axis_angle(rotation)) }
-
-  far = wound_within(edit rng, max_previous_angle, convention, rotation).angles
-  near = wound_within(edit rng, tau, convention, rotation).angles
-  saves.push(convention.to_rotation(six.keep_angles(far)))
-  saves.push(convention.to_rotation(single.keep_angles(Angles { ..far, second: near.second })))
-
-  for source in all_conventions() {
-    one_turn = wound_within(edit rng, tau, source, rotation).angles
-    any_turns = wound_within(edit rng, max_previous_angle, source, rotation).angles
-    var four_turns = wound_within(edit rng, 4.0 * tau, source, rotation)
-    if four_turns.is_locked {
-      four_turns = source.to_angles_near(rotation, Angles { ..four_turns.angles, first: 0.0 })
-    }
-
-    kept = [
-      single.keep_angles(one_turn),
-      single.keep_degrees(one_turn),
-      six.keep_angles(four_turns.angles),
-      six.keep_angles(source.to_angles(rotation).angles),
-      six.keep_degrees(any_turns),
-    ]
-
-    saves += kept.map(angles => source.to_rotation(angles))
-  }
-
-  saves
-}
-
-test "lock survives every save that the README lists, in every convention" (seed: u32) {
+test "lock survives every save that the README lists, and some more, in every convention" (
+  seed: u32,
+) {
   var rng = random.new(seed)
   convention = each(all_conventions())
   pose = random_locked_pose(edit rng, convention)
-  for saved in promised_saves(edit rng, convention, pose) {
+  beyond = saves_beyond_the_promises(edit rng, convention.to_rotation(pose))
+  for saved in saves_that_keep_lock(edit rng, convention, pose) + beyond {
     Sample { angles, is_locked } = convention.to_angles_near(saved, pose)
     expect is_locked and angles.first == pose.first
+    expect Matrix.of_angles(convention, angles).gap(Matrix.of(saved)) < 1e-6
   }
+
+  // The README's saves needn't keep the third angle, as a 32-bit float near 1e8 is off by radians.
+  expect beyond.all(saved => distance(convention.to_angles_near(saved, pose).angles, pose) < 2e-6)
 }
 
 test "after other saves, a pose is locked just when it's still within the margin" (

@@ -4,7 +4,7 @@ import ./inputs { posed, random_axis, random_limits, random_perpendicular, rando
 import ./inputs { uniform }
 import ./joint { Clamped, Hits, Joint, Limits }
 import ./model { Matrix }
-import ./saves { read_back_in_any_form, read_back_unwound }
+import ./saves { saves_that_keep_limits, saves_that_keep_reversal }
 
 // A slow model of a joint with an uneven cone. It uses none of the package's geometry.
 type Model {
@@ -135,7 +135,7 @@ test "a clamped pose has no hits, however it's saved, up to a swing of 150 degre
     for twist in [uniform(edit rng, -pi, pi), joint.min_twist - 9.9e-6, joint.max_twist + 9.9e-6] {
       Clamped { rotation, hits } = joint.clamp(model.pose(swing, twist))
       if hits.any() {
-        expect read_back_unwound(rotation).all(saved => joint.contains(saved))
+        expect saves_that_keep_limits(rotation).all(saved => joint.contains(saved))
       }
     }
   }
@@ -192,7 +192,7 @@ test "on any joint, a swing of 180 degrees is still reversed after one save" (se
   [low, high] = model.twists
   round = Joint.round(Limits.new(model.axis, 1.0, low, high), model.rest)
   pose = model.pose(random_direction(edit rng) * pi, uniform(edit rng, -pi, pi))
-  for saved in read_back_in_any_form(pose) {
+  for saved in saves_that_keep_reversal(pose) {
     hits = joint.clamp(saved).hits
     expect not hits.min_twist and not hits.max_twist
     expect round.clamp(saved).hits == Hits { cone: true }
@@ -209,7 +209,7 @@ test "a joint that's folded right back, as it may be, is untouched after one sav
   ends = model.bends.map(bend => vec2(bend, 0.0)) + model.sides.map(side => vec2(0.0, side))
   for swing in ends.filter(end => end.length() == pi) {
     for twist in [low, uniform(edit rng, low, high), high] {
-      for saved in read_back_in_any_form(model.pose(swing, twist)) {
+      for saved in saves_that_keep_reversal(model.pose(swing, twist)) {
         expect joint.clamp(saved) == Clamped { rotation: saved, hits: Hits {} }
         expect round.clamp(saved) == Clamped { rotation: saved, hits: Hits {} }
       }
