@@ -7,6 +7,9 @@ import ./euler { Angles, Convention, Frame, Order }
 import ./joint { Limits }
 import ./rotation { Rotation, Vector }
 
+pub const aircraft = Convention { order: :zyx }
+pub const camera = Convention { order: :yxz }
+
 pub fn all_conventions() -> List<Convention> {
   Order.all.flat_map(order => Frame.all.map(frame => Convention { order, frame }))
 }
@@ -71,4 +74,14 @@ pub fn random_limits(edit rng: random.Rng) -> Limits {
   low = [-tau, -pi, 0.0, uniform(edit rng, -tau, tau), -rng.float()][rng.below(5)]
   high = [low, tau, uniform(edit rng, low, tau), min(low + rng.float(), tau)][rng.below(4)]
   Limits.new(random_axis(edit rng), cones[rng.below(cones.size)], low, high)
+}
+
+// Multiples of 45 degrees are full of locks and ties, and the noise is on both sides of the margin.
+pub fn nearly_whole(edit rng: random.Rng) -> Angles {
+  degrees = List.filled_by(3, _ => {
+    whole = if rng.below(2) == 0 { 45 * (rng.below(33) - 16) } else { rng.below(1441) - 720 }
+    F64(whole) + uniform(edit rng, -0.00007, 0.00007) * F64(min(rng.below(4), 1))
+  })
+
+  Angles.from_degrees(degrees[0], degrees[1], degrees[2])
 }

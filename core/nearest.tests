@@ -1,5 +1,5 @@
 import random
-import ./inputs { all_conventions, locked_seconds, random_angles, random_rotation }
+import ./inputs { aircraft, all_conventions, locked_seconds, random_angles, random_rotation }
 import ./model { Matrix }
 import ./saves { Precision, saves_beyond_the_promises, saves_that_keep_lock, wound_within }
 
@@ -129,7 +129,6 @@ test "the tolerance holds at the largest previous angles" (seed: u32) {
 }
 
 test "an angle carries on past a half turn, and a pitch past the vertical" {
-  aircraft = Convention { order: :zyx }
   (before, after) = each(
     (Angles.from_degrees(179.0, 0.0, 0.0), Angles.from_degrees(181.0, 0.0, 0.0)),
     (Angles.from_degrees(30.0, 89.0, 10.0), Angles.from_degrees(30.0, 91.0, 10.0)),

@@ -1,6 +1,6 @@
 import random
 import extra/space
-import ./inputs { all_conventions, locked_seconds, random_angles, random_rotation }
+import ./inputs { aircraft, all_conventions, locked_seconds, random_angles, random_rotation }
 import ./model { Matrix }
 
 fn error(convention: Convention, angles: Angles, rotation: Rotation) -> F64 {
@@ -66,7 +66,6 @@ test "lock is reported within the margin and no farther, and keeps to the tolera
 
 test "a right angle that lost its last digits is still locked" {
   second = each(1.570796, F64(F32(pi / 2.0)))
-  aircraft = Convention { order: :zyx }
   sample = aircraft.to_angles(aircraft.to_rotation(Angles { first: 0.5, second, third: 0.2 }))
   expect sample.is_locked and sample.angles.first == 0.0 and sample.angles.third.is_near(-0.3, 1e-9)
 }
