@@ -1,7 +1,7 @@
 import math { pi }
 import vectors { vec3 }
 import ./core/compare { largest_change, rounded }
-import ./core/inputs { aircraft, all_conventions, camera }
+import ./core/inputs { aircraft, all_conventions, camera, quaternion }
 import ./core/model { Matrix }
 
 test "the stated limits are those in the README" {

@@ -5,6 +5,7 @@ import random
 import vectors { vec3 }
 import ./euler { Angles, Convention, Frame, Order }
 import ./joint { Limits }
+import ./model { x_axis, y_axis, z_axis }
 import ./rotation { Rotation, Vector }
 
 pub const aircraft = Convention { order: :zyx }
@@ -25,6 +26,29 @@ pub type Eighths = Int where -8 <= it <= 8
 // Makes a test's input: a twist about `axis`, and then a swing about `hinge`.
 pub fn posed(axis: Vector, hinge: Vector, swing: F64, twist: F64) -> Rotation {
   Rotation.from_axis_angle(hinge, swing).times(Rotation.from_axis_angle(axis, twist))
+}
+
+// These two twist about z, and the pose swings about x.
+pub fn limits_in_degrees(cone: F64, min_twist: F64, max_twist: F64) -> Limits {
+  Limits.new(z_axis, cone.to_radians(), min_twist.to_radians(), max_twist.to_radians())
+}
+
+pub fn pose_in_degrees(swing: F64, twist: F64) -> Rotation {
+  posed(z_axis, x_axis, swing.to_radians(), twist.to_radians())
+}
+
+// Makes a pose from its bend, side and twist, for a joint that twists about x and bends about y.
+pub fn bent(degrees: (F64, F64, F64)) -> Rotation {
+  swing = vec3(0.0, degrees.0, degrees.1)
+  posed(x_axis, swing.normalize() else y_axis, swing.length().to_radians(), degrees.2.to_radians())
+}
+
+pub fn turn_in_degrees(axis: Vector, degrees: F64) -> Rotation {
+  Rotation.from_axis_angle(axis, degrees.to_radians())
+}
+
+pub fn quaternion(parts: [F64; 4]) -> Rotation {
+  Rotation.from_quaternion(parts[0], parts[1], parts[2], parts[3])
 }
 
 pub fn uniform(edit rng: random.Rng, low: F64, high: F64) -> F64 {
@@ -54,9 +78,6 @@ pub fn random_angles(edit rng: random.Rng, size: F64) -> Angles {
     third: uniform(edit rng, -size, size),
   }
 }
-
-// Angles in whole degrees take in the poses that are all right angles, which random ones never do.
-pub fn random_whole_degrees(edit rng: random.Rng) -> F64 { F64(rng.below(360) - 180).to_radians() }
 
 // The ends of each range, and a twist range of no width, come up often.
 pub fn random_limits(edit rng: random.Rng) -> Limits {

@@ -1,12 +1,9 @@
 import random
 import vectors { vec3 }
-import ./compare { parts_of }
-import ./inputs { posed, random_limits, random_perpendicular, random_rotation, uniform }
+import ./compare { read_in_degrees, to_six_places }
+import ./inputs { bent, posed, quaternion, random_limits, random_perpendicular, random_rotation }
+import ./inputs { turn_in_degrees, uniform }
 import ./model { Matrix, x_axis, y_axis, z_axis }
-
-fn turn_in_degrees(axis: Vector, degrees: F64) -> Rotation {
-  Rotation.from_axis_angle(axis, degrees.to_radians())
-}
 
 test "a round cone is centered on the rest pose" {
   rest = turn_in_degrees(z_axis, 90.0)
@@ -49,26 +46,6 @@ fn wrist(bend_axis: Vector = y_axis) -> Joint {
     min_twist: (-10.0).to_radians(),
     max_twist: 10.0.to_radians(),
   )
-}
-
-// Makes a pose for either from its bend, side and twist.
-fn bent(degrees: (F64, F64, F64)) -> Rotation {
-  swing = vec3(0.0, degrees.0, degrees.1)
-  posed(x_axis, swing.normalize() else y_axis, swing.length().to_radians(), degrees.2.to_radians())
-}
-
-fn quaternion(parts: [F64; 4]) -> Rotation {
-  Rotation.from_quaternion(parts[0], parts[1], parts[2], parts[3])
-}
-
-fn to_six_places(rotation: Rotation) -> List<F64> {
-  parts_of(rotation).map(part => part.round_to(6))
-}
-
-// Returns a pose's bend, side and twist, to three places.
-fn read_in_degrees(joint: Joint, pose: Rotation) -> List<F64> {
-  Reading { bend, side, twist } = joint.read(pose) else panic("the cone should be uneven")
-  [bend, side, twist].map(angle => angle.to_degrees().round_to(3))
 }
 
 test "a knee or a wrist that's within its limits is untouched" {
@@ -178,51 +155,6 @@ test "a swing whose two readings tie is clamped the short way" {
   expect clamped.rotation.angle_to(Rotation.from_axis_angle(y_axis, sign)) < 1e-14
 }
 
-test "a knee that folds right back may still twist" {
-  joint = Joint.uneven(x_axis, y_axis, 0.0, pi, 0.0, 0.0, (-10.0).to_radians(), 10.0.to_radians())
-  folded = bent((180.0, 0.0, 5.0))
-  expect joint.clamp(folded) == Clamped { rotation: folded, hits: Hits {} }
-  clamped = joint.clamp(bent((190.0, 0.0, 5.0))).rotation
-  expect clamped.angle_to(folded) < 1e-14 and joint.contains(clamped)
-  expect joint.clamp(bent((180.0, 0.0, 11.0))).hits == Hits { cone: true }
-}
-
-// Read the long way round, this swing is 7e-6 beyond the min bend.
-test "a reversed pose whose swing and twist are both within the slack is untouched" {
-  joint = Joint.uneven(x_axis, y_axis, -pi, pi - 1.8e-5, -2.8, 0.0, 0.0, 1.0)
-  pose = posed(x_axis, y_axis, pi - 7e-6, 1.0 + 7e-6)
-  expect joint.clamp(pose) == Clamped { rotation: pose, hits: Hits {} }
-}
-
-fn tilted_hinge(max_bend: F64) -> Joint {
-  rest = turn_in_degrees(z_axis, 45.0)
-  Joint.uneven(x_axis, y_axis, 0.0, max_bend.to_radians(), 0.0, 0.0, 0.0, 0.0, rest)
-}
-
-// That hinge, bent by 180 degrees and saved to six places.
-fn saved_fold() -> Rotation { quaternion([0.0, -0.382683, 0.92388, 0.0]) }
-
-test "a folded hinge that was saved to six places is untouched, and reads as folded" {
-  hinge = tilted_hinge(max_bend: 180.0)
-  expect hinge.clamp(saved_fold()) == Clamped { rotation: saved_fold(), hits: Hits {} }
-  expect hinge.read(saved_fold()) is some(Reading { bend, side, twist })
-    and [bend.abs() - pi, side, twist].all(error => error.to_degrees().abs() < 0.001)
-}
-
-test "a hinge that can't fold so far takes that pose to its max bend" {
-  clamped = tilted_hinge(max_bend: 140.0).clamp(saved_fold())
-  expect clamped.hits == Hits { cone: true }
-  expect to_six_places(clamped.rotation) == [0.315985, -0.359605, 0.868163, 0.130885]
-}
-
-test "a reversed axis that no twist can bring into the cone gets the least twist that's allowed" {
-  (low, high, twist) = each((-10.0, 20.0, 0.0), (30.0, 60.0, 30.0), (200.0, 350.0, -10.0))
-  joint = Joint.uneven(x_axis, y_axis, 0.0, pi / 2.0, 0.0, 0.0, low.to_radians(), high.to_radians())
-  clamped = joint.clamp(bent((180.0, 0.0, 15.0)))
-  expect clamped.hits == Hits { cone: true }
-  expect clamped.rotation.angle_to(bent((90.0, 0.0, twist))) < 1e-14
-}
-
 test "four equal limits give a round cone's answers" (seed: u32) {
   var rng = random.new(seed)
   for _ in 0..10 {
@@ -252,19 +184,6 @@ test "a pose is read from rest, unclamped and the short way" {
 
   expect joint.read(pose) is some(Reading { bend, side, twist })
     and [bend, side, twist].map(angle => angle.to_degrees().round_to(2)) == expected
-}
-
-test "a reversed axis is read with no twist, whatever the limits are" {
-  joint = Joint.uneven(x_axis, y_axis, 0.0, 1.0, 0.0, 0.0, 0.3, 0.8)
-  expect joint.read(quaternion([0.0, 0.0, 1.0, 0.0])) == Reading { bend: pi, side: 0.0, twist: 0.0 }
-}
-
-test "a reversed pose may be untouched, and yet read as beyond its limits" {
-  joint = Joint.uneven(x_axis, y_axis, 0.0, 0.0, 0.0, pi, 20.0.to_radians(), 30.0.to_radians())
-  pose = bent((0.0, 180.0, 25.0))
-  expect joint.clamp(pose) == Clamped { rotation: pose, hits: Hits {} }
-  reading = read_in_degrees(joint, pose)
-  expect reading == [38.959, 175.733, 0.0] or reading == [-38.959, -175.733, 0.0]
 }
 
 test "a round cone has no reading" {

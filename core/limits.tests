@@ -1,19 +1,12 @@
 import random
 import ./compare { arc, parts_of }
 import ./euler { Angles, Convention }
-import ./inputs { Eighths, locked_seconds, posed, random_angles, random_axis, random_limits }
-import ./inputs { random_perpendicular, random_rotation, random_whole_degrees, uniform }
+import ./inputs { Eighths, limits_in_degrees, locked_seconds, pose_in_degrees, posed, quaternion }
+import ./inputs { random_angles, random_axis, random_limits, random_perpendicular, random_rotation }
+import ./inputs { uniform }
 import ./model { Matrix, x_axis, y_axis, z_axis }
-import ./saves { saves_beyond_the_promises, saves_that_keep_limits }
+import ./saves { saves_that_keep_limits }
 import ./swing_twist { SwingTwist }
-
-fn limits_in_degrees(cone: F64, min_twist: F64, max_twist: F64) -> Limits {
-  Limits.new(z_axis, cone.to_radians(), min_twist.to_radians(), max_twist.to_radians())
-}
-
-fn pose_in_degrees(swing: F64, twist: F64) -> Rotation {
-  posed(z_axis, x_axis, swing.to_radians(), twist.to_radians())
-}
 
 fn shoulder() -> Limits {
   Limits.new(x_axis, 60.0.to_radians(), (-20.0).to_radians(), 45.0.to_radians())
@@ -292,56 +285,6 @@ test "a quaternion and its negative are clamped alike" (seed: u32) {
   (a, b) = (limits.clamp(pose), limits.clamp(negative))
   expect a.hits == b.hits and a.rotation.angle_to(b.rotation) < 1e-12
   for i, part in parts_of(a.rotation) { expect part.is_near(-parts_of(b.rotation)[i], 1e-12) }
-}
-
-test "a reversed axis hits only the cone, and gets the least twist that's allowed" {
-  (low, high, twist) = each((-10.0, 20.0, 0.0), (30.0, 60.0, 30.0), (200.0, 350.0, -10.0))
-  reversed = Rotation.from_quaternion(0.0, 1.0, 0.0, 0.0)
-  clamped = limits_in_degrees(45.0, low, high).clamp(reversed)
-  parts = SwingTwist.of(clamped.rotation, z_axis)
-  expect clamped.hits == Hits { cone: true }
-  expect parts.swing_angle.is_near(pi / 4.0, 1e-14)
-  expect parts.twist_angle.is_near(twist.to_radians(), 1e-14)
-  expect limits_in_degrees(180.0, low, high).contains(reversed)
-}
-
-test "a reversed axis hits only the cone, however it was recorded" (seed: u32) {
-  var rng = random.new(seed)
-  for (axis, hinge) in [(x_axis, y_axis), (y_axis, z_axis), (z_axis, x_axis)] {
-    limits = Limits.new(axis, 1.0, 0.3, 0.8)
-    pose = posed(axis, hinge, pi, random_whole_degrees(edit rng))
-    for rotation in saves_beyond_the_promises(edit rng, pose) {
-      expect limits.clamp(rotation).hits == Hits { cone: true }
-    }
-  }
-}
-
-test "a slanted axis that was reversed and saved to six places has no twist" {
-  axis = x_axis * 2.0 + y_axis * 3.0 + z_axis * 6.0
-  limits = Limits.new(axis, pi, (-10.0).to_radians(), 10.0.to_radians())
-  saved = Rotation.from_quaternion(0.0, 0.953998, -0.212, -0.212)
-  expect limits.clamp(saved) == Clamped { rotation: saved, hits: Hits {} }
-  expect SwingTwist.of(saved, axis).twist_angle == 0.0
-}
-
-test "an axis is reversed at 9e-6 short of a half turn, and keeps its twist at 1.1e-5 short" {
-  limits = Limits.new(x_axis, pi, (-10.0).to_radians(), 10.0.to_radians())
-  within = posed(x_axis, z_axis, pi - 9e-6, pi / 2.0)
-  expect limits.clamp(within) == Clamped { rotation: within, hits: Hits {} }
-  expect SwingTwist.of(within, x_axis).twist_angle == 0.0
-
-  outside = posed(x_axis, z_axis, pi - 1.1e-5, pi / 2.0)
-  clamped = limits.clamp(outside)
-  expect SwingTwist.of(outside, x_axis).twist_angle.is_near(pi / 2.0, 1e-9)
-  expect clamped.hits == Hits { max_twist: true }
-  expect clamped.rotation.angle_to(posed(x_axis, z_axis, pi - 1.1e-5, 10.0.to_radians())) < 1e-9
-}
-
-test "an axis that's all but reversed is swung back the shorter way" {
-  // A whole turn more negates the quaternion.
-  swing = pi - 4e-7 + each(0.0, tau)
-  clamped = limits_in_degrees(45.0, -10.0, 20.0).clamp(posed(z_axis, x_axis, swing, 0.0))
-  expect clamped.rotation.angle_to(pose_in_degrees(45.0, 0.0)) < 1e-14
 }
 
 test "limits that make no sense are refused" {

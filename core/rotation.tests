@@ -1,6 +1,6 @@
 import math { pi }
 import random
-import ./inputs { random_axis, random_rotation, uniform }
+import ./inputs { quaternion, random_axis, random_rotation, uniform }
 import ./model { Matrix, x_axis, y_axis, z_axis }
 
 test "a quarter turn about z takes x to y" {

@@ -1,6 +1,7 @@
 import random
 import extra/space
-import ./inputs { aircraft, all_conventions, locked_seconds, random_angles, random_rotation }
+import ./inputs { aircraft, all_conventions, locked_seconds, quaternion, random_angles }
+import ./inputs { random_rotation }
 import ./model { Matrix }
 
 fn error(convention: Convention, angles: Angles, rotation: Rotation) -> F64 {

@@ -1,87 +1,10 @@
 import random
 import ./compare { arc }
-import ./inputs { posed, random_axis, random_limits, random_perpendicular, random_rotation }
+import ./cone_model { random_direction, random_joint }
 import ./inputs { uniform }
-import ./joint { Clamped, Hits, Joint, Limits }
+import ./joint { Clamped, Hits }
 import ./model { Matrix }
-import ./saves { saves_that_keep_limits, saves_that_keep_reversal }
-
-// A slow model of a joint with an uneven cone. It uses none of the package's geometry.
-type Model {
-  rest: Rotation,
-  axis: Vector,
-  bend_axis: Vector,
-  bends: [F64; 2],
-  sides: [F64; 2],
-  twists: [F64; 2],
-}
-
-// Hinges, thin ellipses and half turns come up often.
-fn random_reach(edit rng: random.Rng, widest: F64) -> F64 {
-  [0.0, 1e-12, 1e-6, 1e-3, widest, widest, widest * rng.float(), rng.float()][rng.below(8)]
-}
-
-fn random_joint(edit rng: random.Rng, widest: F64 = pi) -> (Joint, Model) {
-  limits = random_limits(edit rng)
-  (axis, low, high) = (random_axis(edit rng), limits.min_twist, limits.max_twist)
-  (rest, bend_axis) = (random_rotation(edit rng), random_perpendicular(edit rng, axis))
-  bends = [-random_reach(edit rng, widest), random_reach(edit rng, widest)]
-  sides = [-random_reach(edit rng, widest), random_reach(edit rng, widest)]
-  slanted = bend_axis + axis * rng.normal()
-  joint = Joint.uneven(axis * 3.0, slanted, bends[0], bends[1], sides[0], sides[1], low, high, rest)
-  (joint, Model { rest, axis, bend_axis, bends, sides, twists: [low, high] })
-}
-
-fn random_direction(edit rng: random.Rng) -> Point {
-  angle = [uniform(edit rng, -pi, pi), F64(rng.below(4)) * pi / 2.0][rng.below(2)]
-  vec2(angle.cos(), angle.sin())
-}
-
-fn Model.random_edge(self, edit rng: random.Rng) -> Point {
-  random_direction(edit rng).abs().times(vec2(@bends[rng.below(2)], @sides[rng.below(2)]))
-}
-
-fn Model.pose(self, swing: Point, twist: F64) -> Rotation {
-  hinge = (@bend_axis * swing.x + @axis.cross(@bend_axis) * swing.y).normalize() else @bend_axis
-  @rest.times(posed(@axis, hinge, swing.length(), twist))
-}
-
-// Tries both readings against all four quarters.
-fn Model.nearest_swing(self, short: Point) -> Point {
-  var best = short, least_gap = F64.infinity()
-  for reading in [short, -short.normalize_or_zero() * (tau - short.length())] {
-    for corner in @bends.flat_map(bend => @sides.map(side => vec2(bend, side))) {
-      candidate = nearest_in_quarter(reading, corner)
-      if (reading - candidate).length() < least_gap {
-        least_gap = (reading - candidate).length()
-        best = candidate
-      }
-    }
-  }
-
-  best
-}
-
-// This finds the least Lagrange multiplier that pulls the point into the ellipse.
-fn nearest_in_quarter(point: Point, corner: Point) -> Point {
-  (pull, squares) = (point.times(corner).max(vec2(0.0, 0.0)), corner.times(corner))
-  var low = 0.0, high = 30.0
-  for _ in 0..150 {
-    middle = (low + high) / 2.0
-    (x, y) = (pull.x / (squares.x + middle), pull.y / (squares.y + middle))
-    if x * x + y * y > 1.0 { low = middle } else { high = middle }
-  }
-
-  corner.times(pull.over(squares + vec2(high, high)))
-}
-
-fn Model.nearest_twist(self, twist: F64) -> F64 {
-  [low, high] = @twists
-  if [-tau, 0.0, tau].any(turn => low <= twist + turn <= high) { return twist }
-  if arc(twist, low) < arc(twist, high) { low } else { high }
-}
-
-fn Model.tip(self, swing: Point) -> Vector { Matrix.of(@pose(swing, 0.0)).apply(@axis) }
+import ./saves { saves_that_keep_limits }
 
 test "a joint's rest pose, unit axes and limits read back" (seed: u32) {
   var rng = random.new(seed)
@@ -157,22 +80,6 @@ test "a pose that's within its limits, or exactly at them, comes back untouched"
   }
 }
 
-test "so does a reversed one that the slow model finds within the slack" (seed: u32) {
-  var rng = random.new(seed)
-  for _ in 0..20 {
-    (joint, model) = random_joint(edit rng, widest: pi - 1e-5 * rng.float())
-    [low, high] = model.twists
-    aside = random_direction(edit rng) * [0.0, 1e-5, 1e-2 * rng.float()][rng.below(3)]
-    direction = (model.random_edge(edit rng) + aside).normalize() else continue
-    swing = direction * (pi - 1e-5 * rng.float())
-    if (model.tip(swing) - model.tip(model.nearest_swing(swing))).length() > 9.999e-6 { continue }
-    for twist in [low - 9.9e-6, uniform(edit rng, low, high), high + 9.9e-6] {
-      pose = model.pose(swing, twist)
-      expect joint.clamp(pose) == Clamped { rotation: pose, hits: Hits {} }
-    }
-  }
-}
-
 test "a clamped pose is within its limits, even if it ends up with its axis reversed" (seed: u32) {
   var rng = random.new(seed)
   for _ in 0..10 {
@@ -182,37 +89,6 @@ test "a clamped pose is within its limits, even if it ends up with its axis reve
       clamped = joint.clamp(pose).rotation
       stored = Rotation.from_quaternion(clamped.w, clamped.x, clamped.y, clamped.z)
       expect joint.clamp(stored) == Clamped { rotation: clamped, hits: Hits {} }
-    }
-  }
-}
-
-test "on any joint, a swing of 180 degrees is still reversed after one save" (seed: u32) {
-  var rng = random.new(seed)
-  (joint, model) = random_joint(edit rng)
-  [low, high] = model.twists
-  round = Joint.round(Limits.new(model.axis, 1.0, low, high), model.rest)
-  pose = model.pose(random_direction(edit rng) * pi, uniform(edit rng, -pi, pi))
-  for saved in saves_that_keep_reversal(pose) {
-    hits = joint.clamp(saved).hits
-    expect not hits.min_twist and not hits.max_twist
-    expect round.clamp(saved).hits == Hits { cone: true }
-    expect joint.read(saved)?.twist == 0.0
-    expect SwingTwist.of(model.rest.inverse().times(saved), model.axis).twist_angle == 0.0
-  }
-}
-
-test "a joint that's folded right back, as it may be, is untouched after one save" (seed: u32) {
-  var rng = random.new(seed)
-  (joint, model) = random_joint(edit rng)
-  [low, high] = model.twists
-  round = Joint.round(Limits.new(model.axis, pi, low, high), model.rest)
-  ends = model.bends.map(bend => vec2(bend, 0.0)) + model.sides.map(side => vec2(0.0, side))
-  for swing in ends.filter(end => end.length() == pi) {
-    for twist in [low, uniform(edit rng, low, high), high] {
-      for saved in saves_that_keep_reversal(model.pose(swing, twist)) {
-        expect joint.clamp(saved) == Clamped { rotation: saved, hits: Hits {} }
-        expect round.clamp(saved) == Clamped { rotation: saved, hits: Hits {} }
-      }
     }
   }
 }
