@@ -11,7 +11,7 @@ test "a flat ellipse is a line or a point" {
 
 const sizes = [pi, 1.0, 0.1, 1e-3, 1e-6, 1e-9, 1e-12, 1e-16, 1e-100, 1e-200, 5e-324]
 
-test "a point on an axis stays if it's inside, and otherwise goes to the tip" {
+test "a point on an ellipse's axis stays if it's inside, and otherwise goes to the tip" {
   radii = vec2(each(sizes), each(sizes))
   axis = each(vec2(1.0, 0.0), vec2(0.0, 1.0)) * each(1.0, -1.0)
   tip = axis.times(radii)
@@ -19,7 +19,7 @@ test "a point on an axis stays if it's inside, and otherwise goes to the tip" {
   expect (nearest_point(axis * 4.0, radii) - tip).length() < 1e-14
 }
 
-test "a point that's straight out from the edge goes back there, however thin it is" (seed: u32) {
+test "a point that's straight out from an ellipse goes back there, however thin it is" (seed: u32) {
   var rng = random.new(seed)
   for width in sizes {
     for height in sizes {

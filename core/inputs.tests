@@ -79,6 +79,11 @@ pub fn random_angles(edit rng: random.Rng, size: F64) -> Angles {
   }
 }
 
+// About what one save leaves of a half turn. Tests try it as well as the edges of the 1e-5 margin
+// for a reversed axis, since this is where real data lies, and rounding has most to do with its
+// twist.
+pub const saved_half_turn = pi - 9e-7
+
 // The ends of each range, and a twist range of no width, come up often.
 pub fn random_limits(edit rng: random.Rng) -> Limits {
   cones = [
@@ -86,7 +91,7 @@ pub fn random_limits(edit rng: random.Rng) -> Limits {
     1e-9,
     pi - 1.001e-5,
     pi - 9.99e-6,
-    pi - 9e-7,
+    saved_half_turn,
     pi - 1e-7,
     pi,
     uniform(edit rng, 0.0, pi),

@@ -3,7 +3,7 @@ import ./compare { arc, parts_of }
 import ./euler { Angles, Convention }
 import ./inputs { Eighths, limits_in_degrees, locked_seconds, pose_in_degrees, posed, quaternion }
 import ./inputs { random_angles, random_axis, random_limits, random_perpendicular, random_rotation }
-import ./inputs { uniform }
+import ./inputs { saved_half_turn, uniform }
 import ./model { Matrix, x_axis, y_axis, z_axis }
 import ./saves { saves_that_keep_limits }
 import ./swing_twist { SwingTwist }
@@ -105,7 +105,7 @@ test "clamping a pose is clamping the two angles that it was made from" (seed: u
   }
 }
 
-test "a pose that's within its limits, or exactly at them, comes back untouched" (seed: u32) {
+test "a pose that's within round limits, or exactly at them, comes back untouched" (seed: u32) {
   var rng = random.new(seed)
   for _ in 0..20 {
     limits = random_limits(edit rng)
@@ -132,7 +132,15 @@ test "what was clamped is within its limits, even if its axis was all but revers
   for _ in 0..20 {
     limits = random_limits(edit rng)
     hinge = random_perpendicular(edit rng, limits.axis)
-    swings = [0.0, limits.cone + 1e-5, pi * rng.float(), pi - 1.001e-5, pi - 1e-5, pi - 9e-7, pi]
+    swings = [
+      0.0,
+      limits.cone + 1e-5,
+      pi * rng.float(),
+      pi - 1.001e-5,
+      pi - 1e-5,
+      saved_half_turn,
+      pi,
+    ]
     for swing in swings {
       for twist in [uniform(edit rng, -pi, pi), limits.min_twist - 1e-5, limits.max_twist + 1e-5] {
         Clamped { rotation, hits } = limits.clamp(posed(limits.axis, hinge, swing, twist))
@@ -170,7 +178,10 @@ test "a pose that was clamped to its limits has no hits, however it's saved" (se
 }
 
 // Angles at gimbal lock are off by up to the lock margin, even before they're rounded.
-test "nor has one that was clamped to gimbal lock" (seed: u32, convention: Convention) {
+test "a pose that was clamped to gimbal lock has no hits, however it's saved" (
+  seed: u32,
+  convention: Convention,
+) {
   var rng = random.new(seed)
   (low, high) = locked_seconds(convention.order)
   for second in [low + 8.99e-7, high - 8.99e-7] {

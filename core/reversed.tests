@@ -106,7 +106,7 @@ test "a folded hinge that was saved to six places is untouched, and reads as fol
     and [bend.abs() - pi, side, twist].all(error => error.to_degrees().abs() < 0.001)
 }
 
-test "a hinge that can't fold so far takes that pose to its max bend" {
+test "a hinge that stops at 140 degrees takes a saved full fold to its max bend" {
   clamped = tilted_hinge(max_bend: 140.0).clamp(saved_fold())
   expect clamped.hits == Hits { cone: true }
   expect to_six_places(clamped.rotation) == [0.315985, -0.359605, 0.868163, 0.130885]

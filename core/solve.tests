@@ -24,7 +24,7 @@ test "a rotation's angles describe it, in the standard ranges" (seed: u32) {
 }
 
 // These take in every lock and half turn that's exact, with both signs of the quaternion.
-test "so do the angles of every quaternion made of -1, 0 and 1" {
+test "the angles of every quaternion made of -1, 0 and 1 describe it, in the standard ranges" {
   parts = [-1.0, 0.0, 1.0]
   (w, x, y, z) = (each(parts), each(parts), each(parts), each(parts))
   if [w, x, y, z].all(part => part == 0.0) { return }

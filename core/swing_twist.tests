@@ -30,6 +30,7 @@ test "a twist just short of a half turn keeps its sign" {
 }
 
 test "a reversed axis has no twist" {
+  // The margin is 1e-5. The two around 9e-7 show that gimbal lock's narrower margin plays no part.
   (short_by, twist) =
     each((0.0, 0.0), (8.9e-7, 0.0), (9.1e-7, 0.0), (9.99e-6, 0.0), (1.001e-5, 1.0))
   rotation = posed(z_axis, x_axis, pi - short_by, 1.0)

@@ -1,7 +1,7 @@
 import random
 import ./compare { arc }
 import ./cone_model { random_direction, random_joint }
-import ./inputs { uniform }
+import ./inputs { saved_half_turn, uniform }
 import ./joint { Clamped, Hits }
 import ./model { Matrix }
 import ./saves { saves_that_keep_limits }
@@ -29,7 +29,7 @@ test "a pose reads as the three angles that it was made from" (seed: u32) {
   }
 }
 
-test "clamping agrees with the slow model" (seed: u32) {
+test "clamping to an uneven cone agrees with the slow model" (seed: u32) {
   var rng = random.new(seed)
   for _ in 0..10 {
     (joint, model) = random_joint(edit rng)
@@ -64,13 +64,14 @@ test "a clamped pose has no hits, however it's saved, up to a swing of 150 degre
   }
 }
 
-test "a pose that's within its limits, or exactly at them, comes back untouched" (seed: u32) {
+test "a pose that's within uneven limits, or exactly at them, comes back untouched" (seed: u32) {
   var rng = random.new(seed)
   for _ in 0..10 {
     (joint, model) = random_joint(edit rng)
     [low, high] = model.twists
 
-    // Where the edge is at pi, these are on both sides of the margin for a reversed axis.
+    // Where the edge is at pi, these are on both sides of the margin for a reversed axis, and
+    // 1 - 2e-7 is well inside it, where a saved half turn would be.
     for share in [0.0, rng.float(), 1.0 - 4e-6, 1.0 - 1e-5 / pi, 1.0 - 3e-6, 1.0 - 2e-7, 1.0] {
       for twist in [low, uniform(edit rng, low, high), high] {
         pose = model.pose(model.random_edge(edit rng) * share, twist)
@@ -84,7 +85,7 @@ test "a clamped pose is within its limits, even if it ends up with its axis reve
   var rng = random.new(seed)
   for _ in 0..10 {
     (joint, model) = random_joint(edit rng)
-    for angle in [pi * rng.float(), 3.0, pi - 1.001e-5, pi - 1e-5, pi - 9e-7, pi] {
+    for angle in [pi * rng.float(), 3.0, pi - 1.001e-5, pi - 1e-5, saved_half_turn, pi] {
       pose = model.pose(random_direction(edit rng) * angle, uniform(edit rng, -pi, pi))
       clamped = joint.clamp(pose).rotation
       stored = Rotation.from_quaternion(clamped.w, clamped.x, clamped.y, clamped.z)
